@@ -1,0 +1,135 @@
+// What a rule looks for, and how it's checked against one document.
+
+import ./phrases { Term }
+import ./places { Places }
+import ./spans { Reach, Span }
+
+// Matches a document if each clause matches somewhere in it.
+pub data Pattern { clauses: List<Clause> } where not clauses.is_empty()
+
+// Matches at each place of one of `terms`, its anchor, that has all of `needs` in reach and none of
+// `negators`.
+pub data Clause { terms: List<Term>, needs: List<Neighbor> = [], negators: List<Neighbor> = [] }
+
+// Any one of these terms, within reach of an anchor.
+pub data Neighbor { terms: List<Term>, reach: Reach }
+
+// One place where a clause matched, or would have but for a negating word.
+pub data Match {
+  span: Span,
+  nearby: List<Span>,  // The nearest words that meet each `within` of the clause, in order.
+  negated_by: Span?,
+}
+
+// If a pattern is negated, some clause had nothing but negated matches. Those are the only negated
+// matches that are kept.
+pub data Outcome { is_negated: Bool, matches: List<Match> }
+
+pub spec fn Neighbor.is_near(self, places: Places, anchor: Span) -> Bool {
+  any span: Span { places.has_any(@terms, span) and @reach.covers(anchor, span) }
+}
+
+// Whether the clause would match at the anchor if it had no negators.
+pub spec fn Clause.fits(self, places: Places, anchor: Span) -> Bool {
+  places.has_any(@terms, anchor) and every need in @needs { need.is_near(places, anchor) }
+}
+
+pub spec fn Clause.is_negated(self, places: Places, anchor: Span) -> Bool {
+  any negator in @negators { negator.is_near(places, anchor) }
+}
+
+pub spec fn Clause.explains(self, places: Places, found: Match) -> Bool {
+  @fits(places, found.span)
+    and (found.negated_by is not none) == @is_negated(places, found.span)
+    and found.is_in_one_sentence()
+}
+
+pub spec fn Clause.holds(self, places: Places) -> Bool {
+  any anchor: Span { @fits(places, anchor) and not @is_negated(places, anchor) }
+}
+
+pub spec fn Match.is_in_one_sentence(self) -> Bool {
+  (every other in @nearby { other.sentence == @span.sentence })
+    and if @negated_by is some(other) { other.sentence == @span.sentence }
+}
+
+// Returns none if the pattern wouldn't match even without its negators.
+pub fn Pattern.check(self, places: Places) -> Outcome? {
+  claim (result is some(outcome) and not outcome.is_negated)
+    == every clause in @clauses { clause.holds(places) }
+
+  claim if result is some(outcome) {
+    not outcome.matches.is_empty() and every found in outcome.matches {
+      (outcome.is_negated or found.negated_by is none)
+        and any clause in @clauses { clause.explains(places, found) }
+    }
+  }
+
+  claim if result is not none {
+    every clause in @clauses {
+      any anchor: Span { clause.fits(places, anchor) }
+    }
+  }
+
+  var matches = List<Match>(), is_negated = false
+  for at, clause in @clauses {
+    invariant is_negated == not every done in @clauses[..at] { done.holds(places) }
+    invariant at == 0 or not matches.is_empty()
+    invariant every found in matches {
+      (is_negated or found.negated_by is none)
+        and any done in @clauses { done.explains(places, found) }
+    }
+
+    invariant every done in @clauses[..at] {
+      any anchor: Span { done.fits(places, anchor) }
+    }
+
+    outcome = try clause.check(places)
+    is_negated = is_negated or outcome.is_negated
+    matches.append(take outcome.matches)
+  }
+
+  Outcome { is_negated, matches }
+}
+
+fn Clause.check(self, places: Places) -> Outcome? {
+  claim (result is some(outcome) and not outcome.is_negated) == @holds(places)
+  claim if result is some(outcome) {
+    not outcome.matches.is_empty() and every found in outcome.matches {
+      @explains(places, found) and outcome.is_negated == (found.negated_by is not none)
+    }
+  }
+
+  var matches = places.spans_of(@terms).filter_map(anchor => @match_at(places, anchor))
+  if matches.is_empty() { return none }
+
+  is_negated = matches.all(found => found.negated_by is not none)
+  if not is_negated { matches.retain(found => found.negated_by is none) }
+  Outcome { is_negated, matches }
+}
+
+fn Clause.match_at(self, places: Places, anchor: Span) -> Match? {
+  claim (result is not none) == every need in @needs { need.is_near(places, anchor) }
+  claim if result is some(found) {
+    found.span == anchor
+      and found.is_in_one_sentence()
+      and (found.negated_by is not none) == @is_negated(places, anchor)
+  }
+
+  var nearby = List<Span>()
+  for need in @needs { nearby.push(try need.nearest(places, anchor)) }
+  for negator in @negators {
+    if negator.nearest(places, anchor) is some(span) {
+      return Match { span: anchor, nearby, negated_by: span }
+    }
+  }
+
+  Match { span: anchor, nearby, negated_by: none }
+}
+
+fn Neighbor.nearest(self, places: Places, anchor: Span) -> Span? {
+  claim (result is not none) == @is_near(places, anchor)
+  claim if result is some(span) { span.sentence == anchor.sentence }
+
+  places.nearest(@terms, anchor, @reach)
+}

@@ -1,0 +1,57 @@
+import ./phrases { Occurrence }
+
+// In these tests each letter is a word and a term, and a period ends a sentence.
+fn terms(letters: Str) -> List<Term> { letters.bytes.map(letter => Term { number: letter }) }
+
+fn at(start: Size, sentence: Size = 0) -> Span { Span { sentence, start, end: start + 1 } }
+
+fn check(clauses: List<Clause>, text: Str) -> Outcome? {
+  var occurrences = List<Occurrence>()
+  for sentence, letters in text.split('.').list() {
+    for start, term in terms(letters) {
+      occurrences.push(Occurrence { term, span: at(start, sentence) })
+    }
+  }
+
+  Pattern { clauses }.check(Places.new(occurrences))
+}
+
+// An a with a b within 2 words, unless it's within 2 words after an n.
+const guarded_a = Clause {
+  terms: terms("a"),
+  needs: [Neighbor { terms: terms("b"), reach: Reach { distance: 2, side: :either } }],
+  negators: [Neighbor { terms: terms("n"), reach: Reach { distance: 2, side: :after } }],
+}
+
+test "a match says where the anchor and its neighbor are" {
+  expect check([guarded_a], "bxan") == Outcome {
+    is_negated: false,
+    matches: [Match { span: at(2), nearby: [at(0)], negated_by: none }],
+  }
+}
+
+test "a neighbor has to be in reach, and in the same sentence" {
+  expect check([guarded_a], each("a", "b", "axxb", "a.b", "na")) is none
+}
+
+test "a negated match is reported with the word that negated it" {
+  expect check([guarded_a], "nab") == Outcome {
+    is_negated: true,
+    matches: [Match { span: at(1), nearby: [at(2)], negated_by: at(0) }],
+  }
+}
+
+test "a negating word only cancels the matches in its reach" {
+  expect check([guarded_a], each("nxxab", "n.ab"))?.is_negated == false
+  expect check([guarded_a], "naba") == Outcome {
+    is_negated: false,
+    matches: [Match { span: at(3), nearby: [at(2)], negated_by: none }],
+  }
+}
+
+test "every clause has to match, in any sentence" {
+  clauses: List<Clause> = [guarded_a, Clause { terms: terms("cd") }]
+  expect check(clauses, "ab") is none
+  expect check(clauses, "d.ab")?.is_negated == false
+  expect check(clauses, "d.nab")?.is_negated == true
+}
