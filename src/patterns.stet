@@ -133,3 +133,18 @@ fn Neighbor.nearest(self, places: Places, anchor: Span) -> Span? {
 
   places.nearest(@terms, anchor, @reach)
 }
+
+// Returns lists of terms, such that a document needs a term from each list to match, or even to be
+// a negated near miss. So negators are never required.
+pub fn Pattern.requirements(self) -> List<List<Term>> {
+  @clauses.flat_map(clause => [clause.terms] + clause.needs.map(need => need.terms))
+}
+
+pub fn Pattern.could_match(self, places: Places) -> Bool {
+  claim result == every terms in @requirements() { places.finds_any(terms) }
+  claim if @check(places) is not none { result }
+
+  @clauses.all(clause => {
+    places.finds_any(clause.terms) and clause.needs.all(need => places.finds_any(need.terms))
+  })
+}

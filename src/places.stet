@@ -76,6 +76,8 @@ pub fn Places.is_found(self, term: Term) -> Bool {
   @of_term.has(term)
 }
 
+pub fn Places.finds_any(self, terms: [Term]) -> Bool { terms.any(term => @is_found(term)) }
+
 // Returns the places of all these terms, in the document's order and with no repeats.
 pub fn Places.spans_of(self, terms: [Term]) -> List<Span> {
   claim every span: Span { result.has(span) == @has_any(terms, span) }

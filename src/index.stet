@@ -1,0 +1,150 @@
+// Files each pattern under terms that it requires, so that a document is only checked against the
+// patterns that it could satisfy.
+
+import ./patterns { Outcome, Pattern }
+import ./phrases { Term }
+import ./places { Places }
+
+// `filed_under` has positions in `patterns`.
+pub type Index { pub readonly patterns: List<Pattern>, filed_under: Map<Term, List<Size>> }
+  claim every _, numbers in @filed_under {
+    every number in numbers { number < @patterns.size }
+  }
+
+  claim every number, pattern in @patterns {
+    any terms in pattern.requirements() { is_filed(@filed_under, terms, number) }
+  }
+
+// The outcome of the pattern that has this position in the index.
+pub data Finding { number: Size, outcome: Outcome }
+
+spec fn is_filed(filed_under: Map<Term, List<Size>>, terms: [Term], number: Size) -> Bool {
+  every term in terms {
+    filed_under.get(term) is some(numbers) and numbers.has(number)
+  }
+}
+
+pub fn Index.new(patterns: [Pattern]) -> Index {
+  claim result.patterns == patterns
+
+  mentions = count_mentions(patterns)
+  var filed_under = Map<Term, List<Size>>()
+  for number, pattern in patterns {
+    invariant every _, numbers in filed_under {
+      every filed in numbers { filed < patterns.size }
+    }
+
+    invariant every done in 0..number {
+      any terms in patterns[done].requirements() { is_filed(filed_under, terms, done) }
+    }
+
+    file(edit filed_under, rarest_requirement(pattern, mentions), number)
+  }
+
+  Index { patterns, filed_under }
+}
+
+spec fn holds(filed_under: Map<Term, List<Size>>, term: Term, number: Size) -> Bool {
+  filed_under.get(term) is some(numbers) and numbers.has(number)
+}
+
+fn file(edit filed_under: Map<Term, List<Size>>, terms: [Term], number: Size) {
+  claim every term: Term {
+    every other: Size {
+      holds(filed_under, term, other)
+        == (holds(old filed_under, term, other) or (other == number and terms.has(term)))
+    }
+  }
+
+  for at, key in terms {
+    invariant every term: Term {
+      every other: Size {
+        holds(filed_under, term, other)
+          == (holds(old filed_under, term, other) or (other == number and terms[..at].has(term)))
+      }
+    }
+
+    filed_under.get_or_insert(key, []).push(number)
+  }
+}
+
+fn count_mentions(patterns: [Pattern]) -> Map<Term, Int> {
+  var mentions = Map<Term, Int>()
+  for pattern in patterns {
+    for terms in pattern.requirements() {
+      for term in terms { mentions.increment(term) }
+    }
+  }
+
+  mentions
+}
+
+// Any requirement would give the right answers. The one that the fewest patterns share keeps a word
+// such as "please" from bringing up every rule that mentions it.
+fn rarest_requirement(pattern: Pattern, mentions: Map<Term, Int>) -> List<Term> {
+  claim pattern.requirements().has(result)
+
+  requirements = pattern.requirements()
+  requirements.min_by(terms => terms.sum(term => mentions[term]))
+    else panic("a pattern has a clause, and so a requirement")
+}
+
+// Returns the patterns whose required terms are all in the document, in order.
+pub fn Index.candidates(self, places: Places) -> List<Size> {
+  claim every number in result { number < @patterns.size }
+  claim every number, pattern in @patterns { result.has(number) == pattern.could_match(places) }
+  claim every j in 0..result.size {
+    every i in 0..j { result[i] < result[j] }
+  }
+
+  found = places.terms()
+  numbers = @filed_under_any(found)
+  prove every number, pattern in @patterns {
+    if pattern.could_match(places) { numbers.has(number) }
+  } by {
+    prove every terms in pattern.requirements() {
+      if is_filed(@filed_under, terms, number) { numbers.has(number) }
+    }
+  }
+
+  numbers.filter(number => @patterns[number].could_match(places))
+}
+
+fn Index.filed_under_any(self, terms: [Term]) -> List<Size> {
+  claim every number in result { number < @patterns.size }
+  claim every term in terms {
+    every number: Size {
+      if holds(@filed_under, term, number) { result.has(number) }
+    }
+  }
+
+  claim every j in 0..result.size {
+    every i in 0..j { result[i] < result[j] }
+  }
+
+  var numbers = List<Size>()
+  for term in terms {
+    if @filed_under.get(term) is some(filed) { numbers.extend(filed) }
+  }
+
+  numbers.sort()
+  numbers.dedup()
+  numbers
+}
+
+pub fn Index.check(self, places: Places) -> List<Finding> {
+  // The index never changes the answer: this is what checking each pattern in turn would give.
+  claim every finding in result {
+    finding.number < @patterns.size and @patterns[finding.number].check(places) == finding.outcome
+  }
+
+  claim every number, pattern in @patterns {
+    if pattern.check(places) is some(outcome) { result.has(Finding { number, outcome }) }
+  }
+
+  claim every i in 1..result.size { result[i - 1].number < result[i].number }
+
+  @candidates(places).filter_map(number => {
+    Finding { number, outcome: try @patterns[number].check(places) }
+  })
+}
