@@ -1,0 +1,93 @@
+// Splits ordinary text into sentences of tokens, and says when two tokens are the same word.
+
+import unicode
+import extra/ucd/breaks
+import ./spans { Span }
+
+// A text, its tokens, and the byte offset of each token.
+pub type Document {
+  pub readonly text: Text,
+  pub readonly sentences: List<List<Text>>,
+  offsets: List<List<Size>>,
+}
+
+const sentence_ends = ".!?…‼⁇⁈⁉。．！？｡؟۔।॥։።\u{2029}"
+const line_breaks = "\n\r\u{b}\u{c}\u{85}\u{2028}"
+
+// Unicode calls these punctuation, but without them "C#" would be "C", and "5%" would be "5".
+const meaningful_marks = "#%&@"
+
+// Splits text into words and symbols, by Unicode's word boundaries, and drops the punctuation. A
+// sentence ends at a period or the like, or at a line that has no tokens.
+//
+// Unicode's own sentence boundaries don't suit tickets and mail. They end a sentence at each line
+// of a wrapped paragraph, and don't end one at a period if the next word is in lower case.
+pub fn Document.new(text: Str) -> Document {
+  var document = Document { text, sentences: [], offsets: [] }
+  var offset: Size = 0, starts_sentence = true, is_line_blank = true
+  for piece in breaks.split_word_bounds(text) {
+    if starts_with_one_of(piece, line_breaks) {
+      starts_sentence = starts_sentence or is_line_blank
+      is_line_blank = true
+    } else if starts_with_one_of(piece, sentence_ends) {
+      starts_sentence = true
+    } else if piece.chars.any(is_token_char) {
+      document.push(piece, offset, starts_sentence)
+      starts_sentence = false
+      is_line_blank = false
+    }
+
+    offset += piece.size
+  }
+
+  document
+}
+
+fn Document.push(edit self, token: Str, offset: Size, starts_sentence: Bool) {
+  if starts_sentence {
+    @sentences.push([])
+    @offsets.push([])
+  }
+
+  last = @sentences.size - 1
+  @sentences[last].push(token)
+  @offsets[last].push(offset)
+}
+
+fn starts_with_one_of(piece: Str, set: Str) -> Bool {
+  piece.chars.first() is some(first) and set.chars.any(c => c == first)
+}
+
+fn is_token_char(c: Char) -> Bool {
+  label = unicode.category(c).label
+  label[0] is 'L' | 'N' | 'S' or meaningful_marks.chars.any(mark => mark == c)
+}
+
+// Returns where a span of this document starts and ends in `text`, in bytes.
+pub fn Document.byte_range(self, span: Span) -> (Size, Size) {
+  require span.sentence < @sentences.size and span.end <= @sentences[span.sentence].size
+
+  offsets = @offsets[span.sentence]
+  (offsets[span.start], offsets[span.end - 1] + @sentences[span.sentence][span.end - 1].size)
+}
+
+// Returns a span of this document as it was written, with any punctuation between its tokens.
+pub fn Document.quote(self, span: Span) -> Str {
+  (start, end) = @byte_range(span)
+  @text[start..end]
+}
+
+// Two tokens are the same word if they have the same key. That ignores case, how an accent is
+// encoded, whether an apostrophe is curly, and invisible characters such as a soft hyphen.
+pub fn word_key(token: Str) -> Text {
+  if token.is_ascii() { return token.trim().lower_ascii() }
+
+  var visible = ""
+  for c in token.chars {
+    if not unicode.is_default_ignorable(c) {
+      visible.push_char(if c == '’' { '\'' } else { c })
+    }
+  }
+
+  unicode.name_key(visible)
+}

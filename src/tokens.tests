@@ -1,0 +1,42 @@
+// Shows the tokens with a space between them, and " / " between sentences.
+fn split(text: Str) -> Text {
+  Document(text).sentences.map(tokens => tokens.join(" ")).join(" / ")
+}
+
+test "words and symbols are kept, and punctuation is dropped" {
+  expect split("I don't want the e-mail (ever), OK") == "I don't want the e mail ever OK"
+  expect split("$3.50 at example.com, for C# 👍") == "$ 3.50 at example.com for C # 👍"
+  expect Document(each("", " \n", "?!.")).sentences.is_empty()
+}
+
+test "a sentence ends at its mark, whatever comes next" {
+  expect split("no. refund?! yes… Good") == "no / refund / yes / Good"
+  expect split("返金。不要") == "返 金 / 不 要"
+}
+
+test "a blank line ends a sentence, and a wrapped line doesn't" {
+  expect split(each("money\nback", "money \r\n back")) == "money back"
+  expect split(each("money\n\nback", "money\r\n \r\nback", "money\n---\nback")) == "money / back"
+}
+
+test "a span is quoted as it was written" {
+  document = Document("Héllo. My Money,  back!")
+  span = Span { sentence: 1, start: 1, end: 3 }
+  expect document.quote(span) == "Money,  back" and document.byte_range(span) == (11, 23)
+}
+
+test "each token is where the document says it is" (text: Text) {
+  document = Document(text)
+  for sentence, tokens in document.sentences {
+    expect not tokens.is_empty()
+    for start, token in tokens {
+      expect document.quote(Span { sentence, start, end: start + 1 }) == token
+    }
+  }
+}
+
+test "a word is the same however it's typed, but its accents count" {
+  expect word_key(each("DON'T", "Don’t", "do\u{ad}n't")) == "don't"
+  expect word_key(each("CAFÉ", "cafe\u{301}")) == word_key("café")
+  expect word_key("café") != word_key("cafe")
+}
