@@ -43,6 +43,8 @@ pub fn Document.new(text: Str) -> Document {
   document
 }
 
+pub fn split(text: Str) -> List<List<Text>> { Document.new(text).sentences }
+
 fn Document.push(edit self, token: Str, offset: Size, starts_sentence: Bool) {
   if starts_sentence {
     @sentences.push([])

@@ -1,22 +1,20 @@
 // Shows the tokens with a space between them, and " / " between sentences.
-fn split(text: Str) -> Text {
-  Document(text).sentences.map(tokens => tokens.join(" ")).join(" / ")
-}
+fn shown(text: Str) -> Text { split(text).map(tokens => tokens.join(" ")).join(" / ") }
 
 test "words and symbols are kept, and punctuation is dropped" {
-  expect split("I don't want the e-mail (ever), OK") == "I don't want the e mail ever OK"
-  expect split("$3.50 at example.com, for C# 👍") == "$ 3.50 at example.com for C # 👍"
+  expect shown("I don't want the e-mail (ever), OK") == "I don't want the e mail ever OK"
+  expect shown("$3.50 at example.com, for C# 👍") == "$ 3.50 at example.com for C # 👍"
   expect Document(each("", " \n", "?!.")).sentences.is_empty()
 }
 
 test "a sentence ends at its mark, whatever comes next" {
-  expect split("no. refund?! yes… Good") == "no / refund / yes / Good"
-  expect split("返金。不要") == "返 金 / 不 要"
+  expect shown("no. refund?! yes… Good") == "no / refund / yes / Good"
+  expect shown("返金。不要") == "返 金 / 不 要"
 }
 
 test "a blank line ends a sentence, and a wrapped line doesn't" {
-  expect split(each("money\nback", "money \r\n back")) == "money back"
-  expect split(each("money\n\nback", "money\r\n \r\nback", "money\n---\nback")) == "money / back"
+  expect shown(each("money\nback", "money \r\n back")) == "money back"
+  expect shown(each("money\n\nback", "money\r\n \r\nback", "money\n---\nback")) == "money / back"
 }
 
 test "a span is quoted as it was written" {

@@ -1,0 +1,61 @@
+import ./tokens
+
+fn read(text: Str) -> Pattern {
+  var input = syntax.open(text), vocabulary = Vocabulary.new(tokens.split)
+  while eat_keyword(edit input, "list") { vocabulary.read_list(edit input) }
+  pattern = read_pattern(edit input, edit vocabulary)
+  input.expect_end()
+  pattern
+}
+
+fn refusal(text: Str) -> Text {
+  _ = read(text) catch e { return "{e.column}: {e.message}" }
+  "accepted"
+}
+
+fn terms(numbers: [Size]) -> List<Term> { numbers.map(number => Term { number }) }
+
+fn near(numbers: [Size], distance: Int, side: Side) -> Neighbor {
+  Neighbor { terms: terms(numbers), reach: Reach { distance, side } }
+}
+
+test "a pattern has clauses, and each has neighbors and negators" {
+  text = """
+    list no = "not", "never"  # This is term 0.
+    "a" within 2 of "b" within 3 before ("c" or "A") unless within 4 after no and "b"
+    """
+
+  first = Clause {
+    terms: terms([1]),
+    needs: [near([2], 2, :either), near([3, 1], 3, :before)],
+    negators: [near([0], 4, :after)],
+  }
+
+  expect read(text).clauses == [first, Clause { terms: terms([2]) }]
+}
+
+test "a phrase that could never match is refused" {
+  expect refusal(`"a" and "..."`) == "9: this phrase has no words"
+  expect refusal(`"Mr. Smith"`) == "1: a sentence ends inside this phrase, so it could never match"
+  expect refusal(`"a" within 0 of "b"`) == "12: expected a distance of at least 1"
+}
+
+test "a pattern that could be read in two ways is refused" {
+  expect refusal(`"a" or "b"`)
+    == "5: put a choice of phrases in parentheses, or write a rule for each"
+  expect refusal(`"a" unless within 1 of "b" within 1 of "c"`)
+    == "28: each `within` has to come before the first `unless`"
+}
+
+test "a list is declared once, before it's used" {
+  expect refusal(`list a = "x" list a = "y" a`) == "19: there's already a list named a"
+  expect refusal(`list a = a`) == "10: no list named a comes before this, and a phrase needs quotes"
+}
+
+test "a slip is reported where it is" {
+  expect refusal("\"a\nb\"") == "1: this quote isn't closed on its line"
+  expect refusal(`("a", "b")`) == "5: expected `or` or `)`"
+  expect refusal(`"a" unless "b"`) == "12: expected `within`"
+  expect refusal(`"a" within 2 "b"`) == "14: expected `of`, `before` or `after`"
+  expect refusal(`"a" and`) == "8: expected a phrase in quotes, or the name of a list"
+}

@@ -1,0 +1,94 @@
+// Reads phrases and synonym lists, and gives each a term.
+
+import scan { Scanner }
+import ./phrases { PhraseTable, Term }
+import ./syntax
+import ./tokens
+
+// The keys of a phrase's words.
+type Phrase = List<Text>
+
+type SynonymList { term: Term, phrases: List<Phrase> }
+
+pub type Vocabulary {
+  pub readonly table: PhraseTable,
+  split: fn(Str) -> List<List<Text>>,
+  phrases: Map<Phrase, Term>,
+  lists: Map<Text, SynonymList>,
+}
+
+// `split` has to split a phrase into the same tokens that it would have in a document.
+pub fn Vocabulary.new(take split: fn(Str) -> List<List<Text>>) -> Vocabulary {
+  Vocabulary { table: PhraseTable.new(), split, phrases: Map(), lists: Map() }
+}
+
+// Reads what follows the keyword in `list refund = "refund", "money back", other_list`.
+pub fn Vocabulary.read_list(edit self, edit input: Scanner) {
+  claim if succeeds { input.remaining() <= (old input).remaining() }
+
+  start = syntax.next_offset(edit input)
+  name = syntax.expect_name(edit input, "a name for the list")
+  if @lists.has(name) {
+    fail input.error_at(start, "there's already a list named {name}")
+  }
+
+  input.expect_token("=")
+
+  var phrases = Set<Phrase>()
+  loop {
+    if @eat_phrase(edit input) is some(phrase) {
+      phrases.add(phrase)
+    } else {
+      phrases.extend(@lists[@expect_list_name(edit input)].phrases)
+    }
+
+    if not input.eat_token(",") { break }
+  }
+
+  term = @next_term()
+  for phrase in phrases { @table.add(phrase, term) }
+  @lists[name] = SynonymList { term, phrases: phrases.keys() }
+}
+
+// Reads a quoted phrase, or the name of a list.
+pub fn Vocabulary.read_term(edit self, edit input: Scanner) -> Term {
+  claim if succeeds { input.remaining() <= (old input).remaining() }
+
+  phrase = @eat_phrase(edit input) else return @lists[@expect_list_name(edit input)].term
+  if @phrases.get(phrase) is some(known) { return known }
+
+  term = @next_term()
+  @table.add(phrase, term)
+  @phrases[phrase] = term
+  term
+}
+
+fn Vocabulary.next_term(self) -> Term { Term { number: @phrases.size + @lists.size } }
+
+fn Vocabulary.expect_list_name(self, edit input: Scanner) -> Text {
+  claim if succeeds {
+    @lists.has(result) and input.remaining() <= (old input).remaining()
+  }
+
+  start = syntax.next_offset(edit input)
+  name = syntax.expect_name(edit input, "a phrase in quotes, or the name of a list")
+  if not @lists.has(name) {
+    fail input.error_at(start, "no list named {name} comes before this, and a phrase needs quotes")
+  }
+
+  name
+}
+
+// A phrase that could never match is refused, since its rule would be silently dead.
+fn Vocabulary.eat_phrase(self, edit input: Scanner) -> Phrase? {
+  claim input.remaining() <= (old input).remaining()
+
+  start = syntax.next_offset(edit input)
+  quoted = try syntax.eat_quoted(edit input)
+  match @split(quoted).filter(sentence => not sentence.is_empty()) {
+    [] => fail input.error_at(start, "this phrase has no words")
+    [words] => words.map(word => tokens.word_key(word))
+    else =>
+      fail input.error_at(start, "a sentence ends inside this phrase, so it could never match")
+  }
+}
