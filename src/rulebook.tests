@@ -1,0 +1,66 @@
+import ./tokens
+
+fn refusal(text: Str) -> Text {
+  _ = parse(text, tokens.split) catch e { return "{e.line}:{e.column}: {e.message}" }
+  "accepted"
+}
+
+test "categories nest, and each rule knows its category and its line" {
+  text = `
+    exclusive billing/refund, spam
+    category billing {
+      category refund priority -2 {
+        match "refund" weight 3
+      }
+      veto "test"
+    }
+    category spam { match "winner" }
+    `
+
+  book = parse(text, tokens.split)
+  expect book.contests.hierarchy.categories == [
+    Category { path: "billing" },
+    Category { path: "billing/refund", parent: 0, priority: -2 },
+    Category { path: "spam" },
+  ]
+
+  expect book.rules == [
+    Rule { category: 1, line: 4, effect: :adds_weight(3) },
+    Rule { category: 0, line: 6, effect: :vetoes },
+    Rule { category: 2, line: 8, effect: :adds_weight(1) },
+  ]
+}
+
+test "a file may be empty, and a name may be in any script" {
+  expect refusal(each("", "# nothing yet", `category धनवापसी { category match {} }`)) == "accepted"
+}
+
+test "a byte order mark is skipped" { expect refusal("\u{feff}category a \{}") == "accepted" }
+
+test "a statement in the wrong place is refused" {
+  expect refusal(`match "a"`) == "1:1: expected `list`, `category` or `exclusive`"
+  expect refusal("category a \{\n  veto \"a\" weight 2 }")
+    == "2:12: expected `match`, `veto`, `category`, `exclusive` or `}`"
+
+  expect refusal(`category a { category b { }`) == "1:28: expected `}` to close a"
+  expect refusal(`category a {} category a {}`) == "1:24: there's already a category named a"
+}
+
+test "a number out of range is refused" {
+  expect refusal("category a \{ match \"a\" weight {each("0", "-1", "4294967296", "x")} }")
+    == "1:31: expected a weight from 1 to 4294967295"
+
+  expect refusal(`category a priority 9223372036854775808 {}`) == "1:21: expected a whole number"
+}
+
+test "an exclusive names different categories, from where it stands" {
+  tree = `category a { category x {} category y {} exclusive x, y } category b {}`
+  expect refusal("{tree}\nexclusive a/x, b") == "accepted"
+  expect refusal("{tree}\nexclusive x, b") == "2:11: there's no category named x"
+  expect refusal("{tree}\nexclusive b, b") == "2:14: b is named twice"
+  expect refusal("{tree}\nexclusive a b")
+    == "2:11: `exclusive` needs two or more categories, with commas between them"
+
+  expect refusal("{tree}\nexclusive a, a/x")
+    == "2:11: this `exclusive` is circular: a/x and its parent would each have to be decided first"
+}

@@ -1,0 +1,98 @@
+const rules = `
+  list negation = "not", "no", "never", "don't"
+  list refund = "refund", "money back"
+  list payment = "invoice", "charge", refund
+
+  category billing {
+    veto "test ticket" unless within 2 after negation
+    category refund priority 1 {
+      match refund within 3 after "want" unless within 4 after negation weight 3
+      veto "refund policy"
+    }
+    category dispute {
+      match payment within 2 of "wrong"
+      match "bank" and "chargeback" weight 5
+    }
+    exclusive refund, dispute
+  }
+  category outage { match "down" weight 2 }
+  exclusive billing, outage
+  `
+
+fn tag(text: Str) -> Report { Tagger.parse(rules).tag(Document(text).sentences) }
+
+fn at(sentence: Size, start: Size, end: Size) -> Span { Span { sentence, start, end } }
+
+fn misses(text: Str) -> List<(Text, Reason)> {
+  tag(text).near_misses.map(miss => (miss.category, miss.reason))
+}
+
+test "a tag comes with its parent, its rule and its positions" {
+  found = Match { span: at(1, 3, 5), nearby: [at(1, 1, 2)], negated_by: none }
+  evidence: List<Evidence> = [Evidence { category: "billing/refund", line: 8, matches: [found] }]
+  report = tag("Hello. I WANT my money back!")
+  expect report.tags == [
+    Tag { category: "billing", weight: 3, evidence },
+    Tag { category: "billing/refund", weight: 3, evidence },
+  ]
+
+  expect report.near_misses.is_empty() and report.has("billing") and not report.has("refund")
+}
+
+test "nothing reaches across a sentence boundary" {
+  expect tag(each("", "I want. Refund", "I want money. Back soon"))
+    == Report { tags: [], near_misses: [] }
+  expect tag("No. I want a refund").has("billing/refund")
+}
+
+test "a negated match is a near miss" {
+  found = Match { span: at(0, 4, 5), nearby: [at(0, 2, 3)], negated_by: at(0, 1, 2) }
+  evidence: List<Evidence> = [Evidence { category: "billing/refund", line: 8, matches: [found] }]
+  expect tag("I don’t want a refund") == Report {
+    tags: [],
+    near_misses: [NearMiss { category: "billing/refund", reason: :negated, evidence }],
+  }
+}
+
+test "a vetoed category is a near miss, and doesn't count for its parent or defeat a rival" {
+  text = "I want a refund. See your refund policy."
+  found = Match { span: at(1, 2, 4), nearby: [], negated_by: none }
+  veto = Evidence { category: "billing/refund", line: 9, matches: [found] }
+  expect tag(text).tags.is_empty()
+  expect misses(text) == [("billing/refund", :vetoed([veto]))]
+  expect tag("{text} The charge is wrong.").categories() == ["billing", "billing/dispute"]
+}
+
+test "a veto blocks the categories below it, unless it's negated" {
+  expect misses("Wrong invoice. Test ticket.") is [("billing/dispute", :vetoed([_]))]
+  expect tag("Wrong invoice. Not a test ticket.").has("billing/dispute")
+}
+
+test "priority beats weight" {
+  text = "I want a refund. My bank offers a chargeback."
+  expect tag(text).tags.map(tag => (tag.category, tag.weight))
+    == [("billing", 8), ("billing/refund", 3)]
+  expect misses(text) == [("billing/dispute", :outranked("billing/refund"))]
+}
+
+test "weight decides equal priorities, and repeating a match adds none" {
+  text = "The site is down. Wrong invoice, wrong invoice, wrong invoice."
+  expect tag(text).categories() == ["outage"]
+  expect misses(text) == [("billing", :outranked("outage")), ("billing/dispute", :parent_lost)]
+}
+
+test "a tagger lists its categories, and a bad rule says where it is" {
+  expect Tagger.parse(rules).categories()
+    == ["billing", "billing/refund", "billing/dispute", "outage"]
+  expect Tagger.parse("category a \{\n  match refund }") fails RuleError { line: 2, column: 9, .. }
+}
+
+fn stems(text: Str) -> List<List<Text>> {
+  text.split(';').map(sentence => sentence.words().map(word => Text(word.trim_suffix("s"))))
+}
+
+test "a caller's own tokenizer applies to the rules too" {
+  tagger = Tagger.parse_with(`category jobs { match "Node.js e-mails" }`, stems)
+  expect tagger.tag(stems("; node.js e-mail")).has("jobs")
+  expect not tagger.tag(stems("node.js; e-mails")).has("jobs")
+}
