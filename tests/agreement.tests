@@ -1,0 +1,153 @@
+// Compares the package with the plain tagger on random rule files. They use only a few words, so
+// that phrases overlap and rules compete.
+
+import random { Rng }
+import tagrules { Tagger }
+import ./plain { Category, Clause, Near, Rule, Rules }
+
+const words: List<Text> = ["a", "b", "c", "d", "e"]
+
+// Makes up rules, and writes them out as a file at the same time.
+type Author {
+  rng: Rng,
+  text: Text = "",
+  lists: List<List<Text>> = [],
+  rules: Rules = Rules { categories: [], rules: [], exclusive: [] },
+}
+
+fn Author.some_words(edit self, count: Int) -> List<Text> {
+  List.filled_by(count, _ => words[@rng.below(words.size)])
+}
+
+// Writes a phrase or a list's name, and returns the phrases that it stands for.
+fn Author.term(edit self) -> List<Text> {
+  if not @lists.is_empty() and @rng.chance(0.3) {
+    number = @rng.below(@lists.size)
+    @text.add("list{number}")
+    return @lists[number]
+  }
+
+  size = if @rng.chance(0.7) { 1 } else { @rng.between(2, 3) }
+  phrase = @some_words(size).join(" ")
+  @text.add("\"{phrase}\"")
+  [phrase]
+}
+
+fn Author.terms(edit self, separator: Str) -> List<Text> {
+  var phrases = @term()
+  for _ in 0..@rng.below(3) {
+    @text.add(separator)
+    phrases.append(@term())
+  }
+
+  phrases
+}
+
+fn Author.choice(edit self) -> List<Text> {
+  @text.add("(")
+  phrases = @terms(" or ")
+  @text.add(")")
+  phrases
+}
+
+fn Author.neighbors(edit self, keywords: Str) -> List<Near> {
+  count = if @rng.chance(0.6) { 0 } else { @rng.between(1, 2) }
+  List.filled_by(count, _ => {
+    distance = @rng.between(1, 4)
+    side = ["of", "before", "after"][@rng.below(3)]
+    @text.add(" {keywords} {distance} {side} ")
+    Near { distance, side, phrases: @choice() }
+  })
+}
+
+fn Author.rule(edit self, path: Str) {
+  line = @text.count("\n") + 1
+  weight: Int? = if @rng.chance(0.15) { none } else { @rng.between(1, 3) }
+  @text.add(if weight is none { "veto " } else { "match " })
+  count = if @rng.chance(0.8) { 1 } else { 2 }
+  clauses = List.filled_by(count, at => {
+    if at > 0 { @text.add("\n  and ") }
+    Clause { phrases: @choice(), within: @neighbors("within"), unless: @neighbors("unless within") }
+  })
+
+  if weight is some(amount) { @text.add(" weight {amount}") }
+  @text.add("\n")
+  @rules.rules.push(Rule { path, line, weight, clauses })
+}
+
+fn Author.category(edit self, prefix: Str, depth: Int) {
+  name = "c{@rules.categories.size}"
+  priority = @rng.between(-1, 1)
+  @rules.categories.push(Category { path: "{prefix}{name}", priority })
+  @text.add("category {name} priority {priority} \{\n")
+  for _ in 0..@rng.below(4) {
+    if depth < 2 and @rng.chance(0.4) {
+      @category("{prefix}{name}/", depth + 1)
+    } else {
+      @rule("{prefix}{name}")
+    }
+  }
+
+  @text.add("}\n")
+}
+
+fn Author.file(edit self) {
+  for number in 0..@rng.below(3) {
+    @text.add("list list{number} = ")
+    phrases = @terms(", ")
+    @lists.push(phrases)
+    @text.add("\n")
+  }
+
+  for _ in 0..@rng.between(3, 5) { @category("", 0) }
+  paths = @rules.categories.map(category => category.path)
+  for _ in 0..@rng.below(4) {
+    size = @rng.between(2, 3)
+    group = @rng.sample(paths, size)
+    @text.add("exclusive {group.join(", ")}\n")
+    @rules.exclusive.push(group)
+  }
+}
+
+// Compares the two on one rule file and a few documents, and returns what those exercised.
+fn compare(seed: u64) -> List<Text> {
+  var author = Author { rng: random.new(seed) }
+  author.file()
+  tagger = Tagger.parse(author.text) catch error {
+    expect plain.is_circular(author.rules) and error.message.contains("circular")
+    return ["circular"]
+  }
+
+  expect not plain.is_circular(author.rules)
+  var seen = List<Text>()
+  for count in 1..=3 {
+    document = List.filled_by(count, _ => author.some_words(author.rng.below(9)))
+    report = tagger.tag(document)
+    expect report == plain.tag(author.rules, document)
+    expect author.rules.exclusive.all(group => group.count(path => report.has(path)) <= 1)
+
+    if not report.tags.is_empty() { seen.push("tagged") }
+    for miss in report.near_misses {
+      seen.push(match miss.reason {
+        :vetoed(_) => "vetoed"
+        :negated => "negated"
+        :outranked(_) => "outranked"
+        :parent_lost => "parent lost"
+      })
+    }
+  }
+
+  seen
+}
+
+test "the whole report is what checking every rule gives" (seed: u64) { _ = compare(seed) }
+
+test "the random rule files reach every kind of outcome often" {
+  set_time_limit(120s)
+  var counts = Map<Text, Int>()
+  for seed in 0..400 {
+    for outcome in compare(u64(seed)) { counts.increment(outcome) }
+  }
+
+  expect counts.size == 6 and counts.all((_, count) => count >= 20)
+}
