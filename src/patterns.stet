@@ -100,12 +100,28 @@ fn Clause.check(self, places: Places) -> Outcome? {
     }
   }
 
-  var matches = places.spans_of(@terms).filter_map(anchor => @match_at(places, anchor))
+  var matches = @anchors(places).filter_map(anchor => @match_at(places, anchor))
   if matches.is_empty() { return none }
 
   is_negated = matches.all(found => found.negated_by is not none)
   if not is_negated { matches.retain(found => found.negated_by is none) }
   Outcome { is_negated, matches }
+}
+
+// Returns the places worth trying. Many rules may share a common anchor, so each only tries the
+// sentences that have its rarest neighbor.
+fn Clause.anchors(self, places: Places) -> List<Span> {
+  claim every span in result { places.has_any(@terms, span) }
+  claim every span: Span {
+    if @fits(places, span) { result.has(span) }
+  }
+
+  if @needs.min_by(need => places.count(need.terms)) is some(rarest)
+      and places.count(rarest.terms) < places.count(@terms) {
+    return places.spans_beside(@terms, rarest.terms)
+  }
+
+  places.spans_of(@terms)
 }
 
 fn Clause.match_at(self, places: Places, anchor: Span) -> Match? {

@@ -55,3 +55,8 @@ test "every clause has to match, in any sentence" {
   expect check(clauses, "d.ab")?.is_negated == false
   expect check(clauses, "d.nab")?.is_negated == true
 }
+
+test "an anchor that's commoner than its neighbor is found in each of the neighbor's sentences" {
+  outcome = check([guarded_a], "aaa.ab.aa.bba.a") else panic("it matches")
+  expect outcome.matches.map(found => found.span) == [at(0, sentence: 1), at(2, sentence: 3)]
+}

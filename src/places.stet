@@ -94,6 +94,55 @@ pub fn Places.spans_of(self, terms: [Term]) -> List<Span> {
   spans
 }
 
+pub fn Places.count(self, terms: [Term]) -> Int {
+  terms.sum(term => @of_term.get(term)?.by_start.size else 0)
+}
+
+// Like `spans_of`, but only looks in the sentences that have one of `others`.
+pub fn Places.spans_beside(self, terms: [Term], others: [Term]) -> List<Span> {
+  claim every span in result { @has_any(terms, span) }
+  claim every span: Span {
+    every other: Span {
+      is_beside = @has_any(others, other) and other.sentence == span.sentence
+      if is_beside and @has_any(terms, span) { result.has(span) }
+    }
+  }
+
+  var sentences = @spans_of(others).map(span => span.sentence)
+  sentences.dedup()
+
+  var spans = List<Span>()
+  for at, term in terms {
+    invariant every span: Span {
+      spans.has(span) == (@has_any(terms[..at], span) and sentences.has(span.sentence))
+    }
+
+    if @of_term.get(term) is some(found) { spans.append(found.in_sentences(sentences)) }
+  }
+
+  spans.sort()
+  spans.dedup()
+  spans
+}
+
+fn SortedSpans.in_sentences(self, sentences: [Size]) -> List<Span> {
+  claim every span: Span {
+    result.has(span) == (@by_start.has(span) and sentences.has(span.sentence))
+  }
+
+  sentences.flat_map(sentence => @in_sentence(sentence))
+}
+
+fn SortedSpans.in_sentence(self, sentence: Size) -> List<Span> {
+  claim every span: Span {
+    result.has(span) == (@by_start.has(span) and span.sentence == sentence)
+  }
+
+  first = @by_start.partition_point(span => span.sentence < sentence)
+  end = @by_start.partition_point(span => span.sentence <= sentence)
+  copy @by_start[first..end]
+}
+
 // Returns the place of one of these terms that's nearest to the anchor, if one is within reach.
 pub fn Places.nearest(self, terms: [Term], anchor: Span, reach: Reach) -> Span? {
   claim if result is some(span) { @has_any(terms, span) and reach.covers(anchor, span) }

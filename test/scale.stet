@@ -1,0 +1,58 @@
+// Tags large documents with a large rule file. Each step should take well under a second in an
+// optimized build, and would take a minute or more if it were quadratic.
+
+import tagrules { Document, Tagger }
+
+const rule_count = 50_000
+const list_size = 5_000
+
+data Wrong { what: Text }
+
+fn check(what: Str, is_right: Bool, start: MonotonicTime) {
+  if not is_right { fail Wrong { what } }
+  Console.print("{what}: {Clock.monotonic() - start}")
+}
+
+// Every rule shares a common word and a long list, and all the categories are exclusive.
+fn many_rules() -> Text {
+  verbs = List.filled_by(list_size, n => "\"please do{n}\"").join(", ")
+  var text = "list verbs = {verbs}\ncategory all \{\n"
+  for n in 0..rule_count {
+    text.add("category c{n} \{ match verbs within 3 before \"item{n}\" ")
+    text.add("unless within 2 after \"not\" weight {n + 1} }\n")
+  }
+
+  text + "exclusive {List.filled_by(rule_count, n => "c{n}").join(", ")} }"
+}
+
+fn main() {
+  rules = many_rules()
+  var start = Clock.monotonic()
+  tagger = Tagger.parse(rules)
+  check("parse {rule_count} rules", tagger.categories().size == rule_count + 1, start)
+
+  start = Clock.monotonic()
+  filler = "Thanks for getting back to me about the order that I placed last week. ".repeat(7)
+  are_tagged = List.filled_by(10_000, n => {
+    ticket = Document("{filler}Please do{n % list_size} my item{n}.")
+    tagger.tag(ticket.sentences).categories() == ["all", "all/c{n}"]
+  })
+
+  check("10,000 tickets of 100 words", are_tagged.all(is_tagged => is_tagged), start)
+
+  start = Clock.monotonic()
+  everything = Document(List.filled_by(rule_count, n => "Please do1 item{n}. ").join(""))
+  report = tagger.tag(everything.sentences)
+  is_last_best = report.categories() == ["all", "all/c{rule_count - 1}"]
+  check(
+    "one document that matches every rule",
+    is_last_best and report.near_misses.size == rule_count - 1,
+    start,
+  )
+
+  start = Clock.monotonic()
+  far = Tagger.parse(`category a { match "a" within 9999999 of "b" unless within 1 after "not" }`)
+  sentence = Document("a b not a ".repeat(250_000))
+  matches = far.tag(sentence.sentences).tags[0].evidence[0].matches
+  check("one sentence of a million words", matches.size == 250_000, start)
+}
