@@ -63,6 +63,7 @@ pub fn Contests.new(take hierarchy: Hierarchy, groups: [List<CategoryId>]) -> Co
   Contests { hierarchy, groups_of, rounds }
 }
 
+// Returns the groups that each category is in.
 fn invert(groups: [List<CategoryId>], count: Size) -> List<List<Size>> {
   claim result.size == count
   claim every id in 0..count {
@@ -73,15 +74,7 @@ fn invert(groups: [List<CategoryId>], count: Size) -> List<List<Size>> {
 
   var groups_of = List.filled(count, List<Size>())
   for group, members in groups {
-    invariant groups_of.size == count
-    invariant every id in 0..count {
-      every done: Size {
-        groups_of[id].has(done) == (done < group and groups[done].has(id))
-      }
-    }
-
     for at, member in members {
-      invariant groups_of.size == count
       invariant every id in 0..count {
         every done: Size {
           groups_of[id].has(done)
@@ -118,6 +111,7 @@ pub spec fn Contests.outranks(
   a < b
 }
 
+// Whether a category has no parent, or one that was assigned.
 pub spec fn Contests.is_in_the_running(self, fates: Map<CategoryId, Fate>, id: CategoryId) -> Bool {
   if @hierarchy.categories.get(id)?.parent is some(parent) { fates.get(parent) == :assigned }
 }
@@ -157,6 +151,8 @@ pub fn Contests.settle(self, weights: Map<CategoryId, Int>) -> Map<CategoryId, F
   var fates = Map<CategoryId, Fate>(), winners = Map<Size, CategoryId>()
   for at, id in order {
     invariant every other: CategoryId { fates.has(other) == order[..at].has(other) }
+
+    // No later decision makes an earlier one unfair.
     invariant every done, fate in fates { @is_fair(weights, fates, done, fate) }
     invariant every group, winner in winners {
       winner < @groups_of.size and fates.get(winner) == :assigned and @groups_of[winner].has(group)
@@ -170,16 +166,18 @@ pub fn Contests.settle(self, weights: Map<CategoryId, Int>) -> Map<CategoryId, F
     }
 
     prove every done, _ in fates { @goes_before(weights, done, id) }
-    prove every done, _ in fates { @hierarchy.categories[done].parent != id }
+
+    // So none of this category's children has been decided, and any rival that has outranks it.
     prove every done, _ in fates {
-      if @are_rivals(done, id) { @outranks(weights, done, id) }
+      @hierarchy.categories[done].parent != id
+        and if @are_rivals(done, id) { @outranks(weights, done, id) }
     }
 
     prove not fates.has(id)
     fate = @fate_of(id, fates, winners)
     prove @is_fair(weights, fates, id, fate)
     spec earlier = fates
-    if fate == :assigned { claim_groups(edit winners, @groups_of[id], id) }
+    if fate == :assigned { mark_winner(edit winners, @groups_of[id], id) }
     fates[id] = fate
     proof stays_fair(self, weights, earlier, fates, id)
   }
@@ -213,7 +211,7 @@ fn Contests.fate_of(
   :assigned
 }
 
-fn claim_groups(edit winners: Map<Size, CategoryId>, groups: [Size], id: CategoryId) {
+fn mark_winner(edit winners: Map<Size, CategoryId>, groups: [Size], id: CategoryId) {
   claim every group: Size {
     winners.get(group) == if groups.has(group) { some(id) } else { (old winners).get(group) }
   }

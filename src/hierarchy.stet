@@ -54,7 +54,6 @@ pub fn Hierarchy.lineage(self, id: CategoryId) -> List<CategoryId> {
 
   var lineage: List<CategoryId> = [id], at = id
   while @categories[at].parent is some(parent) {
-    invariant at <= id
     invariant every top: CategoryId {
       if top < at { @is_within(id, top) == @is_within(at, top) }
     }

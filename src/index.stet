@@ -44,23 +44,23 @@ pub fn Index.new(patterns: [Pattern]) -> Index {
   Index { patterns, filed_under }
 }
 
-spec fn holds(filed_under: Map<Term, List<Size>>, term: Term, number: Size) -> Bool {
+spec fn is_under(filed_under: Map<Term, List<Size>>, term: Term, number: Size) -> Bool {
   filed_under.get(term) is some(numbers) and numbers.has(number)
 }
 
 fn file(edit filed_under: Map<Term, List<Size>>, terms: [Term], number: Size) {
   claim every term: Term {
     every other: Size {
-      holds(filed_under, term, other)
-        == (holds(old filed_under, term, other) or (other == number and terms.has(term)))
+      is_under(filed_under, term, other)
+        == (is_under(old filed_under, term, other) or (other == number and terms.has(term)))
     }
   }
 
   for at, key in terms {
     invariant every term: Term {
       every other: Size {
-        holds(filed_under, term, other)
-          == (holds(old filed_under, term, other) or (other == number and terms[..at].has(term)))
+        is_under(filed_under, term, other)
+          == (is_under(old filed_under, term, other) or (other == number and terms[..at].has(term)))
       }
     }
 
@@ -114,7 +114,7 @@ fn Index.filed_under_any(self, terms: [Term]) -> List<Size> {
   claim every number in result { number < @patterns.size }
   claim every term in terms {
     every number: Size {
-      if holds(@filed_under, term, number) { result.has(number) }
+      if is_under(@filed_under, term, number) { result.has(number) }
     }
   }
 

@@ -55,9 +55,11 @@ pub spec fn Match.is_in_one_sentence(self) -> Bool {
 
 // Returns none if the pattern wouldn't match even without its negators.
 pub fn Pattern.check(self, places: Places) -> Outcome? {
+  // It matches exactly when each clause has a place with all its neighbors and no negator.
   claim (result is some(outcome) and not outcome.is_negated)
     == every clause in @clauses { clause.holds(places) }
 
+  // The reported matches are real, and a negated one never counts.
   claim if result is some(outcome) {
     not outcome.matches.is_empty() and every found in outcome.matches {
       (outcome.is_negated or found.negated_by is none)
@@ -73,13 +75,6 @@ pub fn Pattern.check(self, places: Places) -> Outcome? {
 
   var matches = List<Match>(), is_negated = false
   for at, clause in @clauses {
-    invariant is_negated == not every done in @clauses[..at] { done.holds(places) }
-    invariant at == 0 or not matches.is_empty()
-    invariant every found in matches {
-      (is_negated or found.negated_by is none)
-        and any done in @clauses { done.explains(places, found) }
-    }
-
     invariant every done in @clauses[..at] {
       any anchor: Span { done.fits(places, anchor) }
     }

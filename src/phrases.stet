@@ -67,18 +67,12 @@ pub fn PhraseTable.find(self, sentences: [List<Text>]) -> List<Occurrence> {
 
   var found = List<Occurrence>()
   for sentence, words in sentences {
-    invariant @is_found_before(sentences, found, sentence, 0, 0)
-
     for start in 0..words.size {
-      invariant @is_found_before(sentences, found, sentence, start, 0)
-
       for last in start..words.size {
         invariant @is_found_before(sentences, found, sentence, start, last + 1)
 
         terms = @entries.get(words[start..last + 1]) else {
-          prove every end in last + 1..words.size + 1 { not @entries.has(words[start..end]) } by {
-            prove words[start..end][..last + 1 - start] == words[start..last + 1]
-          }
+          prove every end in last + 1..words.size + 1 { not @entries.has(words[start..end]) }
 
           break
         }

@@ -151,11 +151,8 @@ pub fn Places.nearest(self, terms: [Term], anchor: Span, reach: Reach) -> Span? 
   }
 
   var best: Span? = none
-  for at, term in terms {
+  for term in terms {
     invariant if best is some(span) { @has_any(terms, span) and reach.covers(anchor, span) }
-    invariant every span: Span {
-      if @has_any(terms[..at], span) and reach.covers(anchor, span) { best is not none }
-    }
 
     spans = @of_term.get(term) else continue
     best = nearer(anchor, best, spans.nearest_earlier(anchor, reach))
