@@ -96,3 +96,8 @@ test "a caller's own tokenizer applies to the rules too" {
   expect tagger.tag(stems("; node.js e-mail")).has("jobs")
   expect not tagger.tag(stems("node.js; e-mails")).has("jobs")
 }
+
+test "a reason can be shown" {
+  reasons = misses("Down. I want a refund. Refund policy. Wrong invoice.").map(miss => "{miss.1}")
+  expect reasons == ["outranked by outage", "vetoed by line 9", "its parent lost"]
+}

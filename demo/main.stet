@@ -34,12 +34,7 @@ fn explain(tagger: Tagger, ticket: Str) {
 }
 
 fn why(document: Document, reason: Reason) -> Text {
-  match reason {
-    :vetoed(vetoes) => "vetoed by {quotes(document, vetoes)}"
-    :negated => "negated"
-    :outranked(winner) => "outranked by {winner}"
-    :parent_lost => "its parent lost"
-  }
+  if reason is :vetoed(vetoes) { "vetoed by {quotes(document, vetoes)}" } else { "{reason}" }
 }
 
 fn quotes(document: Document, evidence: [Evidence]) -> Text {

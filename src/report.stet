@@ -21,6 +21,17 @@ pub type Reason =
   | outranked(Text)         // It's exclusive with this category, which was assigned.
   | parent_lost             // A category above it was outranked.
 
+Reason is Shown {
+  fn text(self) -> Text {
+    match self {
+      :vetoed(vetoes) => "vetoed by {vetoes.map(veto => "line {veto.line}").join(", ")}"
+      :negated => "negated"
+      :outranked(winner) => "outranked by {winner}"
+      :parent_lost => "its parent lost"
+    }
+  }
+}
+
 // One rule and its matches. `line` is where the rule starts in the rule file, counted from 1.
 pub data Evidence { category: Text, line: Int, matches: List<Match> }
 
