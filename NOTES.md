@@ -6,6 +6,9 @@ SPEC.md is silent on these. Each says what was decided.
 - **What does the hierarchy do?** A category's evidence also counts for the categories above it, a category is only assigned along with its parent, and a veto blocks everything below it too.
 - **What is the weight of evidence?** Each matching rule adds its weight once, however often it matches, so a quoted reply can't win by repeating itself.
 - **Who wins a tie on both priority and weight?** The category that was declared first.
+- **Can exclusive categories be in different branches?** Yes. But a rule file is refused if a category's parent would depend on a contest that the category is part of, since some documents could then have no answer that follows the priorities. That includes a category that's exclusive with its own ancestor, even by way of a third.
+- **Does a parent stay if its only evidence is from a child that lost a contest?** Yes, and that evidence adds to its weight. A ticket that isn't tagged billing/refund can still be about billing. A vetoed child's evidence doesn't count.
+- **Which near misses are reported?** Besides the vetoed ones that SPEC.md asks for, those that were negated or outranked, or whose parent lost.
 
 ## Rules that always hold
 1. The index never changes the answer that checking every rule would give.
@@ -14,3 +17,13 @@ SPEC.md is silent on these. Each says what was decided.
 4. A match with a negating word in reach never counts.
 5. A vetoed category is never assigned, and nor is anything below it.
 6. Every assigned category comes with its parent, and with positions where its words really are.
+
+## Other rules
+- Of two nearby words that are equally near, the one before the match is reported, and then the shorter phrase. If several `unless` parts apply, the first one that's written is reported.
+- A rule's negated matches are left out if the same part of it has another match that stands. A negated rule is only reported if its category has no other evidence, and a negated veto never is.
+- A vetoed near miss is reported for the category whose own rule matched, with the nearest category's vetoes first.
+- Tags and near misses are in the order that their categories were declared, and evidence in the order of the rules.
+- A phrase is refused if it has no words or a sentence ends inside it. It can't contain a double quote or a line break.
+- A weight is from 1 to 4,294,967,295, a distance is at least 1, and a priority may be negative.
+- Names of lists and categories are made of letters, digits, `_` and `-`, and their case counts.
+- `Document` keeps `#`, `%`, `&` and `@` as tokens, and treats a line with only punctuation as blank.
