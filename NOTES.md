@@ -27,3 +27,4 @@ SPEC.md is silent on these. Each says what was decided.
 - A weight is from 1 to 4,294,967,295, a distance is at least 1, and a priority may be negative.
 - Names of lists and categories are made of letters, digits, `_` and `-`, and their case counts.
 - `Document` keeps `#`, `%`, `&` and `@` as tokens, and treats a line with only punctuation as blank.
+- A period with no space after it is part of the word, unless it's between a small letter and a capital, as in "refund.Also". A hyphen splits a word in two, in rules and documents alike.

@@ -1,8 +1,8 @@
 // Splits ordinary text into sentences of tokens, and says when two tokens are the same word.
 
 import unicode
-import extra/ucd/breaks
 import ./spans { Span }
+import ./words
 
 // A text, its tokens, and the byte offset of each token.
 pub type Document {
@@ -17,15 +17,13 @@ const line_breaks = "\n\r\u{b}\u{c}\u{85}\u{2028}"
 // Unicode calls these punctuation, but without them "C#" would be "C", and "5%" would be "5".
 const meaningful_marks = "#%&@"
 
-// Splits text into words and symbols, by Unicode's word boundaries, and drops the punctuation. A
-// sentence ends at a period or the like, or at a line that has no tokens.
-//
-// Unicode's own sentence boundaries don't suit tickets and mail. They end a sentence at each line
-// of a wrapped paragraph, and don't end one at a period if the next word is in lower case.
+// Splits text into words and symbols, and drops the punctuation. A sentence ends at a period or the
+// like, whatever the case of the next word, or at a line that has no tokens. A single line break
+// doesn't end one, since mail is often wrapped.
 pub fn Document.new(text: Str) -> Document {
   var document = Document { text, sentences: [], offsets: [] }
   var offset: Size = 0, starts_sentence = true, is_line_blank = true
-  for piece in breaks.split_word_bounds(text) {
+  for piece in words.pieces(text) {
     if starts_with_one_of(piece, line_breaks) {
       starts_sentence = starts_sentence or is_line_blank
       is_line_blank = true

@@ -1,0 +1,48 @@
+// Finds where the words of a text start and end.
+
+import unicode
+
+// Splits a text into whole words, and the single characters between them. Joined, they're the text.
+pub fn pieces(text: Str) -> List<Str> {
+  var all = List<Str>(), start: Size = 0, at: Size = 0
+
+  // `last` is the latest letter or digit of the word in progress, if there is one.
+  var last: Char? = none
+  for grapheme in unicode.graphemes(text) {
+    c = grapheme.chars.first() else panic("a grapheme isn't empty")
+    end = at + grapheme.size
+    is_in_word = last is some(before) and continues_word(before, c, text[end..].chars.first())
+    if not is_in_word and at > start {
+      all.push(text[start..at])
+      start = at
+    }
+
+    if is_word_char(c) { last = c } else if not is_in_word { last = none }
+    at = end
+  }
+
+  if at > start { all.push(text[start..at]) }
+  all
+}
+
+fn continues_word(before: Char, c: Char, next: Char?) -> Bool {
+  if is_word_char(c) { return true }
+
+  after = next else return false
+  is_word_char(after) and match c {
+    '\'' | '’' | '\u{ad}' | '\u{2060}' => true  // The last two are invisible joiners.
+    ',' => before.is_digit() and after.is_digit()
+
+    // "example.com" is a word, but "refund.Also" is two sentences that lack a space.
+    '.' => not (unicode.is_lower(before) and unicode.is_upper(after))
+    else => false
+  }
+}
+
+// It takes a dictionary to find the words of a script that has no spaces. So each of its characters
+// stands alone, and a word in a rule is matched as a phrase of them.
+fn is_word_char(c: Char) -> Bool {
+  (c == '_' or unicode.category(c).label[0] is 'L' | 'M' | 'N')
+    and c != 'ー'  // Both kinds of Japanese kana use this, so Unicode gives it neither script.
+    and unicode.script(c) is not (:han | :hiragana | :katakana | :thai | :lao | :khmer | :myanmar)
+}
