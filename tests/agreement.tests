@@ -2,21 +2,21 @@
 // that phrases overlap and rules compete.
 
 import random { Rng }
-import tagrules { Tagger }
+import tagrules { Document, Report, Span, Tagger }
 import ./plain { Category, Clause, Near, Rule, Rules }
-
-const words: List<Text> = ["a", "b", "c", "d", "e"]
+import ./typist
 
 // Makes up rules, and writes them out as a file at the same time.
 type Author {
   rng: Rng,
+  words: List<Text>,
   text: Text = "",
   lists: List<List<Text>> = [],
   rules: Rules = Rules { categories: [], rules: [], exclusive: [] },
 }
 
 fn Author.some_words(edit self, count: Int) -> List<Text> {
-  List.filled_by(count, _ => words[@rng.below(words.size)])
+  List.filled_by(count, _ => @words[@rng.below(@words.size)])
 }
 
 // Writes a phrase or a list's name, and returns the phrases that it stands for.
@@ -28,9 +28,10 @@ fn Author.term(edit self) -> List<Text> {
   }
 
   size = if @rng.chance(0.7) { 1 } else { @rng.between(2, 3) }
-  phrase = @some_words(size).join(" ")
-  @text.add("\"{phrase}\"")
-  [phrase]
+  phrase = @some_words(size)
+  typed = typist.phrase(edit @rng, phrase)
+  @text.add("\"{typed}\"")
+  [phrase.join(" ")]
 }
 
 fn Author.terms(edit self, separator: Str) -> List<Text> {
@@ -109,9 +110,60 @@ fn Author.file(edit self) {
   }
 }
 
+// Gives the tagger a document as ready-made tokens, some of whose sentences may be empty.
+fn Author.tag_tokens(edit self, tagger: Tagger, count: Int) -> Report {
+  sentences = List.filled_by(count, _ => @some_words(@rng.below(9)))
+  report = tagger.tag(sentences)
+  expect report == plain.tag(@rules, sentences)
+  report
+}
+
+// Gives the tagger a document as ordinary text. The plain tagger gets the words that were meant.
+fn Author.tag_text(edit self, tagger: Tagger, count: Int) -> Report {
+  sentences = List.filled_by(count, _ => @some_words(@rng.between(1, 8)))
+  typed = typist.document(edit @rng, sentences)
+  document = Document(typed.text)
+  report = tagger.tag(document.sentences)
+  expect report == plain.tag(@rules, sentences)
+
+  for span in spans_in(report) {
+    ranges = typed.ranges[span.sentence]
+    (start, end) = (ranges[span.start].0, ranges[span.end - 1].1)
+    expect document.byte_range(span) == (start, end)
+    expect document.quote(span) == typed.text[start..end]
+  }
+
+  report
+}
+
+fn spans_in(report: Report) -> List<Span> {
+  var evidence = report.tags.flat_map(tag => tag.evidence)
+  for miss in report.near_misses {
+    evidence.extend(miss.evidence)
+    if miss.reason is :vetoed(vetoes) { evidence.extend(vetoes) }
+  }
+
+  var spans = List<Span>()
+  for found in evidence.flat_map(rule => rule.matches) {
+    spans.push(found.span)
+    spans.extend(found.nearby)
+    if found.negated_by is some(span) { spans.push(span) }
+  }
+
+  spans
+}
+
+type Input = tokens | text
+
 // Compares the two on one rule file and a few documents, and returns what those exercised.
-fn compare(seed: u64) -> List<Text> {
-  var author = Author { rng: random.new(seed) }
+fn compare(seed: u64, input: Input) -> List<Text> {
+  var rng = random.new(seed)
+  words: List<Text> = match input {
+    :tokens => ["a", "b", "c", "d", "e"]
+    :text => rng.sample(typist.words(), 5)
+  }
+
+  var author = Author { rng, words }
   author.file()
   tagger = Tagger.parse(author.text) catch error {
     expect plain.is_circular(author.rules) and error.message.contains("circular")
@@ -121,9 +173,11 @@ fn compare(seed: u64) -> List<Text> {
   expect not plain.is_circular(author.rules)
   var seen = List<Text>()
   for count in 1..=3 {
-    document = List.filled_by(count, _ => author.some_words(author.rng.below(9)))
-    report = tagger.tag(document)
-    expect report == plain.tag(author.rules, document)
+    report = match input {
+      :tokens => author.tag_tokens(tagger, count)
+      :text => author.tag_text(tagger, count)
+    }
+
     expect author.rules.exclusive.all(group => group.count(path => report.has(path)) <= 1)
 
     if not report.tags.is_empty() { seen.push("tagged") }
@@ -140,13 +194,18 @@ fn compare(seed: u64) -> List<Text> {
   seen
 }
 
-test "the whole report is what checking every rule gives" (seed: u64) { _ = compare(seed) }
+test "the whole report is what checking every rule gives" (seed: u64) { _ = compare(seed, :tokens) }
+
+test "ordinary text gives the report of the words that were meant" (seed: u64) {
+  _ = compare(seed, :text)
+}
 
 test "the random rule files reach every kind of outcome often" {
   set_time_limit(120s)
+  input = each(Input.all)
   var counts = Map<Text, Int>()
   for seed in 0..400 {
-    for outcome in compare(u64(seed)) { counts.increment(outcome) }
+    for outcome in compare(u64(seed), input) { counts.increment(outcome) }
   }
 
   expect counts.size == 6 and counts.all((_, count) => count >= 20)
