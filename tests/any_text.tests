@@ -1,0 +1,57 @@
+// What has to hold of any text at all, and not just of the words that the typist knows.
+
+import random
+import tagrules { Document, Span, Tagger }
+
+// Characters that the tokenizer or the rule reader treats in some special way.
+const awkward: List<Char> = [
+  'a', 'a', 'B', '1', 'é', 'ß', 'İ', '返', 'ー', 'ก', '_', '#', '$', '\\', '\'', '’', ',', '-', '.',
+  '!', '。', ' ', ' ', '\t', '\r', '\n', '\u{a0}', '\u{ad}', '\u{301}', '\u{200d}', '\u{3164}',
+  '👍', '\u{1f3fb}',
+]
+
+fn awkward_texts(seed: u64) -> List<Text> {
+  var rng = random.new(seed)
+  List.filled_by(20, _ => {
+    var text = ""
+    for _ in 0..rng.below(7) { text.push_char(awkward[rng.below(awkward.size)]) }
+    text
+  })
+}
+
+// A phrase is either refused, or matches all of a document that's made of it.
+fn check_phrase(text: Str) {
+  phrase = text.replace("\"", "").replace("\n", "")
+  document = Document(phrase)
+  tagger = Tagger.parse("category a \{ match \"{phrase}\" }") catch _ {
+    expect document.sentences.size != 1
+    return
+  }
+
+  expect document.sentences.size == 1
+  whole = Span { sentence: 0, start: 0, end: document.sentences[0].size }
+  report = tagger.tag(document.sentences)
+  expect report.categories() == ["a"]
+  expect report.tags[0].evidence[0].matches.map(found => found.span) == [whole]
+  expect tagger.tag(Document("Hello. See\n{phrase}\nplease").sentences).has("a")
+}
+
+// A phrase that repeats itself takes cubic time to find, which is minutes for thousands of words.
+type ShortText = Text where it.size <= 200
+
+test "a phrase matches a document that's made of it" (text: ShortText, seed: u64) {
+  check_phrase(text)
+  for phrase in awkward_texts(seed) { check_phrase(phrase) }
+}
+
+fn check_boundary(first: Str, second: Str) {
+  apart = Document(first).sentences + Document(second).sentences
+  for boundary in [".\n", "!\n", "?\n", "。\n", "\n\n"] {
+    expect Document("{first}{boundary}{second}").sentences == apart
+  }
+}
+
+test "a sentence ends whatever is on either side" (first: Text, second: Text, seed: u64) {
+  check_boundary(first, second)
+  for pair in awkward_texts(seed).chunks(2) { check_boundary(pair[0], pair[1]) }
+}
