@@ -54,6 +54,11 @@ test "a negated match is a near miss" {
   }
 }
 
+test "a negating word counts whichever way its apostrophe curls" {
+  expect misses("I don{each("'", "’", "‘", "ʼ")}t want a refund") == [("billing/refund", :negated)]
+  expect tag("I want a ‘refund’").has("billing/refund")
+}
+
 test "a vetoed category is a near miss, and doesn't count for its parent or defeat a rival" {
   text = "I want a refund. See your refund policy."
   found = Match { span: at(1, 2, 4), nearby: [], negated_by: none }

@@ -85,9 +85,10 @@ pub fn word_key(token: Str) -> Text {
   var visible = ""
   for c in token.chars {
     if not unicode.is_default_ignorable(c) {
-      visible.push_char(if c == '’' { '\'' } else { c })
+      visible.push_char(if c is '’' | '‘' { '\'' } else { c })
     }
   }
 
-  unicode.name_key(visible)
+  // This apostrophe is a letter to Unicode. It's replaced last, since "ŉ" folds to it and an n.
+  unicode.name_key(visible).replace("\u{2bc}", "'")
 }

@@ -34,7 +34,8 @@ test "each token is where the document says it is" (text: Text) {
 }
 
 test "a word is the same however it's typed, but its accents count" {
-  expect word_key(each("DON'T", "Don’t", "do\u{ad}n't")) == "don't"
+  expect word_key(each("DON'T", "Don’t", "don‘t", "donʼt", "do\u{ad}n't")) == "don't"
   expect word_key(each("CAFÉ", "cafe\u{301}")) == word_key("café")
+  expect word_key(each("ŉ", "ʼN")) == "'n"
   expect word_key("café") != word_key("cafe")
 }

@@ -30,7 +30,7 @@ fn continues_word(before: Char, c: Char, next: Char?) -> Bool {
 
   after = next else return false
   is_word_char(after) and match c {
-    '\'' | '’' | '\u{ad}' | '\u{2060}' => true  // The last two are invisible joiners.
+    '\'' | '’' | '‘' | '\u{ad}' | '\u{2060}' => true  // The last two are invisible joiners.
     ',' => before.is_digit() and after.is_digit()
 
     // "example.com" is a word, but "refund.Also" is two sentences that lack a space.
