@@ -39,3 +39,10 @@ test "a word is the same however it's typed, but its accents count" {
   expect word_key(each("ŉ", "ʼN")) == "'n"
   expect word_key("café") != word_key("cafe")
 }
+
+// Unicode joins a few signs, such as these, to whatever character comes next.
+test "no sign hides the end of a sentence or a word" {
+  sign = each("\u{600}", "\u{6dd}", "\u{d4e}")
+  expect split("no{sign}{each(". ", "!", "。")}refund").last() == ["refund"]
+  expect split("no{sign} refund")[0].last() == "refund"
+}

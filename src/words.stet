@@ -8,7 +8,8 @@ pub fn pieces(text: Str) -> List<Str> {
 
   // `last` is the latest letter or digit of the word in progress, if there is one.
   var last: Char? = none
-  for grapheme in unicode.graphemes(text) {
+  while at < text.size {
+    grapheme = first_grapheme(text[at..])
     c = grapheme.chars.first() else panic("a grapheme isn't empty")
     end = at + grapheme.size
     is_in_word = last is some(before) and continues_word(before, c, text[end..].chars.first())
@@ -23,6 +24,19 @@ pub fn pieces(text: Str) -> List<Str> {
 
   if at > start { all.push(text[start..at]) }
   all
+}
+
+// Unicode joins a few signs, such as the Arabic end of a verse, to whatever comes next. That
+// mustn't hide a period or a space, so this stops short of any.
+fn first_grapheme(text: Str) -> Str {
+  grapheme = unicode.first_graphemes(text, 1)
+  if grapheme.size == 1 { return grapheme }
+
+  for (at, c) in unicode.char_indices(grapheme) {
+    if at > 0 and unicode.category(c).label[0] is 'P' | 'Z' { return grapheme[..at] }
+  }
+
+  grapheme
 }
 
 fn continues_word(before: Char, c: Char, next: Char?) -> Bool {

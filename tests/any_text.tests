@@ -7,7 +7,7 @@ import tagrules { Document, Span, Tagger }
 const awkward: List<Char> = [
   'a', 'a', 'B', '1', 'é', 'ß', 'İ', '返', 'ー', 'ก', '_', '#', '$', '\\', '\'', '’', ',', '-', '.',
   '!', '。', ' ', ' ', '\t', '\r', '\n', '\u{a0}', '\u{ad}', '\u{301}', '\u{200d}', '\u{3164}',
-  '👍', '\u{1f3fb}',
+  '👍', '\u{1f3fb}', '\u{600}', '\u{d4e}',
 ]
 
 fn awkward_texts(seed: u64) -> List<Text> {
