@@ -25,8 +25,13 @@ pub data Match {
 // matches that are kept.
 pub data Outcome { is_negated: Bool, matches: List<Match> }
 
+// Whether the span holds one of this neighbor's phrases, within reach of the anchor.
+pub spec fn Neighbor.is_at(self, places: Places, anchor: Span, span: Span) -> Bool {
+  places.has_any(@terms, span) and @reach.covers(anchor, span)
+}
+
 pub spec fn Neighbor.is_near(self, places: Places, anchor: Span) -> Bool {
-  any span: Span { places.has_any(@terms, span) and @reach.covers(anchor, span) }
+  any span: Span { @is_at(places, anchor, span) }
 }
 
 // Whether the clause would match at the anchor if it had no negators.
@@ -42,6 +47,17 @@ pub spec fn Clause.explains(self, places: Places, found: Match) -> Bool {
   @fits(places, found.span)
     and (found.negated_by is not none) == @is_negated(places, found.span)
     and found.is_in_one_sentence()
+    and @has_neighbors_at(places, found)
+}
+
+// Whether the match has a span for each `within` in turn, and whether those and any negating span
+// hold the right words and are in reach.
+pub spec fn Clause.has_neighbors_at(self, places: Places, found: Match) -> Bool {
+  found.nearby.size == @needs.size
+    and (every at, need in @needs { need.is_at(places, found.span, found.nearby[at]) })
+    and if found.negated_by is some(span) {
+      any negator in @negators { negator.is_at(places, found.span, span) }
+    }
 }
 
 pub spec fn Clause.holds(self, places: Places) -> Bool {
@@ -124,6 +140,7 @@ fn Clause.match_at(self, places: Places, anchor: Span) -> Match? {
   claim if result is some(found) {
     found.span == anchor
       and found.is_in_one_sentence()
+      and @has_neighbors_at(places, found)
       and (found.negated_by is not none) == @is_negated(places, anchor)
   }
 
@@ -140,7 +157,7 @@ fn Clause.match_at(self, places: Places, anchor: Span) -> Match? {
 
 fn Neighbor.nearest(self, places: Places, anchor: Span) -> Span? {
   claim (result is not none) == @is_near(places, anchor)
-  claim if result is some(span) { span.sentence == anchor.sentence }
+  claim if result is some(span) { @is_at(places, anchor, span) }
 
   places.nearest(@terms, anchor, @reach)
 }
