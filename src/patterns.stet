@@ -34,6 +34,12 @@ pub spec fn Neighbor.is_near(self, places: Places, anchor: Span) -> Bool {
   any span: Span { @is_at(places, anchor, span) }
 }
 
+pub spec fn Neighbor.is_nearest_at(self, places: Places, anchor: Span, span: Span) -> Bool {
+  @is_at(places, anchor, span) and every other: Span {
+    if @is_at(places, anchor, other) { anchor.gap_to(span) <= anchor.gap_to(other) }
+  }
+}
+
 // Whether the clause would match at the anchor if it had no negators.
 pub spec fn Clause.fits(self, places: Places, anchor: Span) -> Bool {
   places.has_any(@terms, anchor) and every need in @needs { need.is_near(places, anchor) }
@@ -51,17 +57,26 @@ pub spec fn Clause.explains(self, places: Places, found: Match) -> Bool {
 }
 
 // Whether the match has a span for each `within` in turn, and whether those and any negating span
-// hold the right words and are in reach.
+// are the nearest places in reach that hold the right words.
 pub spec fn Clause.has_neighbors_at(self, places: Places, found: Match) -> Bool {
   found.nearby.size == @needs.size
-    and (every at, need in @needs { need.is_at(places, found.span, found.nearby[at]) })
+    and (every at, need in @needs { need.is_nearest_at(places, found.span, found.nearby[at]) })
     and if found.negated_by is some(span) {
-      any negator in @negators { negator.is_at(places, found.span, span) }
+      any negator in @negators { negator.is_nearest_at(places, found.span, span) }
     }
 }
 
 pub spec fn Clause.holds(self, places: Places) -> Bool {
   any anchor: Span { @fits(places, anchor) and not @is_negated(places, anchor) }
+}
+
+// Whether `matches` has one for each place where this clause matches and isn't negated.
+pub spec fn Clause.is_all_in(self, places: Places, matches: [Match]) -> Bool {
+  every anchor: Span {
+    if @fits(places, anchor) and not @is_negated(places, anchor) {
+      any found in matches { found.span == anchor and @explains(places, found) }
+    }
+  }
 }
 
 pub spec fn Match.is_in_one_sentence(self) -> Bool {
@@ -83,14 +98,18 @@ pub fn Pattern.check(self, places: Places) -> Outcome? {
     }
   }
 
-  claim if result is not none {
-    every clause in @clauses {
-      any anchor: Span { clause.fits(places, anchor) }
-    }
+  // No match that stands is left out.
+  claim if result is some(outcome) {
+    every clause in @clauses { clause.is_all_in(places, outcome.matches) }
+  }
+
+  claim (result is not none) == every clause in @clauses {
+    any anchor: Span { clause.fits(places, anchor) }
   }
 
   var matches = List<Match>(), is_negated = false
   for at, clause in @clauses {
+    invariant every done in @clauses[..at] { done.is_all_in(places, matches) }
     invariant every done in @clauses[..at] {
       any anchor: Span { done.fits(places, anchor) }
     }
@@ -110,6 +129,9 @@ fn Clause.check(self, places: Places) -> Outcome? {
       @explains(places, found) and outcome.is_negated == (found.negated_by is not none)
     }
   }
+
+  claim if result is some(outcome) { @is_all_in(places, outcome.matches) }
+  claim (result is not none) == any anchor: Span { @fits(places, anchor) }
 
   var matches = @anchors(places).filter_map(anchor => @match_at(places, anchor))
   if matches.is_empty() { return none }
@@ -157,7 +179,7 @@ fn Clause.match_at(self, places: Places, anchor: Span) -> Match? {
 
 fn Neighbor.nearest(self, places: Places, anchor: Span) -> Span? {
   claim (result is not none) == @is_near(places, anchor)
-  claim if result is some(span) { @is_at(places, anchor, span) }
+  claim if result is some(span) { @is_nearest_at(places, anchor, span) }
 
   places.nearest(@terms, anchor, @reach)
 }

@@ -147,12 +147,17 @@ fn SortedSpans.in_sentence(self, sentence: Size) -> List<Span> {
 pub fn Places.nearest(self, terms: [Term], anchor: Span, reach: Reach) -> Span? {
   claim if result is some(span) { @has_any(terms, span) and reach.covers(anchor, span) }
   claim every span: Span {
-    if @has_any(terms, span) and reach.covers(anchor, span) { result is not none }
+    if @has_any(terms, span) and reach.covers(anchor, span) { is_as_near(anchor, result, span) }
   }
 
   var best: Span? = none
-  for term in terms {
+  for at, term in terms {
     invariant if best is some(span) { @has_any(terms, span) and reach.covers(anchor, span) }
+    invariant every span: Span {
+      if @has_any(terms[..at], span) and reach.covers(anchor, span) {
+        is_as_near(anchor, best, span)
+      }
+    }
 
     spans = @of_term.get(term) else continue
     best = nearer(anchor, best, spans.nearest_earlier(anchor, reach))
@@ -162,10 +167,15 @@ pub fn Places.nearest(self, terms: [Term], anchor: Span, reach: Reach) -> Span? 
   best
 }
 
+// Whether something was found, and `other` is no nearer to the anchor.
+spec fn is_as_near(anchor: Span, found: Span?, other: Span) -> Bool {
+  found is some(span) and anchor.gap_to(span) <= anchor.gap_to(other)
+}
+
 fn SortedSpans.nearest_earlier(self, anchor: Span, reach: Reach) -> Span? {
   claim if result is some(span) { @by_start.has(span) and reach.covers(anchor, span) }
   claim every span in @by_end {
-    if span.end <= anchor.start and reach.covers(anchor, span) { result is not none }
+    if span.end <= anchor.start and reach.covers(anchor, span) { is_as_near(anchor, result, span) }
   }
 
   count = @by_end.partition_point(span => {
@@ -179,7 +189,7 @@ fn SortedSpans.nearest_earlier(self, anchor: Span, reach: Reach) -> Span? {
 fn SortedSpans.nearest_later(self, anchor: Span, reach: Reach) -> Span? {
   claim if result is some(span) { @by_start.has(span) and reach.covers(anchor, span) }
   claim every span in @by_start {
-    if anchor.end <= span.start and reach.covers(anchor, span) { result is not none }
+    if anchor.end <= span.start and reach.covers(anchor, span) { is_as_near(anchor, result, span) }
   }
 
   count = @by_start.partition_point(span => {

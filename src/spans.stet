@@ -15,6 +15,11 @@ pub fn Span.distance_to(self, other: Span) -> Int {
   max(other.start - @end, @start - other.end) + 1
 }
 
+// How many tokens lie between two spans of one sentence that don't overlap.
+pub spec fn Span.gap_to(self, other: Span) -> Int {
+  if @end <= other.start { other.start - @end } else { @start - other.end }
+}
+
 // Where an anchor has to be, as in "A within 3 before B", whose anchor is A.
 pub type Side = before | after | either
 
