@@ -9,8 +9,8 @@ fn under(parent: CategoryId, priority: Int = 0) -> Category {
 // Returns each category's fate. One whose weight is 0 isn't a contender.
 fn settle(categories: [Category], groups: [List<CategoryId>], weights: [Int]) -> List<Fate?> {
   var hierarchy = Hierarchy.new(), contenders = Map<CategoryId, Int>()
-  for category in categories {
-    id = hierarchy.add(category)
+  for number, category in categories {
+    id = hierarchy.add(Category { ..category, path: "c{number}" })
     if weights[id] > 0 { contenders[id] = weights[id] }
   }
 

@@ -6,11 +6,18 @@ pub type CategoryId = Size
 // `path` is the names from the top down, as in "billing/refund".
 pub data Category { path: Text, parent: CategoryId? = none, priority: Int = 0 }
 
-pub type Hierarchy { pub readonly categories: List<Category> = [] }
+pub type Hierarchy {
+  pub readonly categories: List<Category> = [],
+  ids: Map<Text, CategoryId> = Map(),
+}
   // Parents come first, so there are no cycles.
   claim every id, category in @categories {
     if category.parent is some(parent) { parent < id }
   }
+
+  // No two categories have the same path, so a report can name one by it.
+  claim every id, category in @categories { @ids.get(category.path) == id }
+  claim every path, id in @ids { id < @categories.size and @categories[id].path == path }
 
 // What one matching rule adds to its category.
 pub data Support { category: CategoryId, weight: u32 }
@@ -41,9 +48,19 @@ pub fn Hierarchy.new() -> Hierarchy { Hierarchy {} }
 
 pub fn Hierarchy.add(edit self, take category: Category) -> CategoryId {
   require if category.parent is some(parent) { parent < @categories.size }
+  require @id_of(category.path) is none
 
+  @ids[category.path] = @categories.size
   @categories.push(category)
   @categories.size - 1
+}
+
+pub fn Hierarchy.id_of(self, path: Str) -> CategoryId? {
+  claim every id: CategoryId {
+    (result == id) == (id < @categories.size and @categories[id].path == path)
+  }
+
+  @ids.get(path)
 }
 
 // Returns a category, then its parent, and so on up to the top.

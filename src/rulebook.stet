@@ -32,7 +32,6 @@ type Draft {
   vocabulary: Vocabulary,
   lines: LineIndex,
   hierarchy: Hierarchy = Hierarchy.new(),
-  ids: Map<Text, CategoryId> = Map(),
   open: CategoryId? = none,
   rules: List<Rule> = [],
   patterns: List<Pattern> = [],
@@ -82,7 +81,7 @@ fn Draft.open_category(edit self, edit input: Scanner) {
 
   start = syntax.next_offset(edit input)
   path = @full_path(syntax.expect_name(edit input, "a name for the category"))
-  if @ids.has(path) {
+  if @hierarchy.id_of(path) is not none {
     fail input.error_at(start, "there's already a category named {path}")
   }
 
@@ -92,9 +91,7 @@ fn Draft.open_category(edit self, edit input: Scanner) {
   }
 
   input.expect_token("\{")
-  id = @hierarchy.add(Category { path, parent: @open, priority })
-  @ids[path] = id
-  @open = id
+  @open = @hierarchy.add(Category { path, parent: @open, priority })
 }
 
 fn Draft.full_path(self, name: Str) -> Text {
@@ -162,7 +159,7 @@ fn Draft.contests(self, input: Scanner) -> Contests {
 fn Draft.resolve(self, input: Scanner, members: [Member]) -> List<CategoryId> {
   var ids = Set<CategoryId>()
   for member in members {
-    id = @ids.get(member.path)
+    id = @hierarchy.id_of(member.path)
       else fail input.error_at(member.offset, "there's no category named {member.path}")
 
     if not ids.add(id) {
