@@ -50,5 +50,5 @@ pub fn Tagger.categories(self) -> List<Text> {
 pub fn Tagger.tag(self, sentences: [List<Text>]) -> Report {
   keys = sentences.map(sentence => sentence.map(token => tokens.word_key(token)))
   places = Places.new(@book.table.find(keys))
-  report.build(@book, @book.index.check(places))
+  report.build(@book, places)
 }

@@ -88,6 +88,18 @@ pub fn Hierarchy.lineage(self, id: CategoryId) -> List<CategoryId> {
   lineage
 }
 
+// Returns the categories that evidence for this one counts for, or none of them if a veto blocks
+// it.
+pub fn Hierarchy.credited(self, id: CategoryId, vetoed: Set<CategoryId>) -> List<CategoryId> {
+  claim result.is_empty() == @is_blocked(id, vetoed)
+  claim every top: CategoryId {
+    result.count_of(top) == if @is_within(id, top) and not @is_blocked(id, vetoed) { 1 } else { 0 }
+  }
+
+  lineage = @lineage(id)
+  if lineage.any(above => vetoed.has(above)) { [] } else { lineage }
+}
+
 // Returns the contenders, which are the categories that have evidence and aren't blocked by a veto,
 // each with the weight of its evidence.
 pub fn Hierarchy.weigh(self, supports: [Support], vetoed: Set<CategoryId>) -> Map<CategoryId, Int> {
@@ -110,9 +122,7 @@ pub fn Hierarchy.weigh(self, supports: [Support], vetoed: Set<CategoryId>) -> Ma
       (weights.get(id) else 0) == @weight_of(id, supports[..at], vetoed)
     }
 
-    lineage = @lineage(support.category)
-    if lineage.any(id => vetoed.has(id)) { continue }
-    add_to_each(edit weights, lineage, support.weight)
+    add_to_each(edit weights, @credited(support.category, vetoed), support.weight)
   }
 
   weights

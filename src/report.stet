@@ -1,10 +1,12 @@
 // Turns the rules that matched a document into its tags and near misses.
 
 import ./contests { Fate }
-import ./hierarchy { CategoryId, Support }
+import ./hierarchy { CategoryId }
 import ./index { Finding }
 import ./patterns { Match }
+import ./places { Places }
 import ./rulebook { Rulebook }
+import ./tally { Tally }
 
 // Both lists are in the order that their categories were declared. No category is in both.
 pub data Report { tags: List<Tag>, near_misses: List<NearMiss> }
@@ -40,22 +42,9 @@ pub fn Report.categories(self) -> List<Text> { @tags.map(tag => tag.category) }
 
 pub fn Report.has(self, category: Str) -> Bool { @tags.any(tag => tag.category == category) }
 
-type EvidenceByCategory = Map<CategoryId, List<Evidence>>
-
-// A document's findings, by what they mean for a category.
-type Tally {
-  supports: List<Support> = [],
-  counted: EvidenceByCategory = Map(),  // For a category, or for one below it.
-  blocked: EvidenceByCategory = Map(),  // For a category itself, which a veto blocks.
-  negated: EvidenceByCategory = Map(),
-  vetoes: EvidenceByCategory = Map(),
-}
-
-pub fn build(book: Rulebook, findings: [Finding]) -> Report {
-  tally = Tally.new(book, findings)
-  hierarchy = book.contests.hierarchy
-  weights = hierarchy.weigh(tally.supports, Set.of(tally.vetoes.keys()))
-  fates = book.contests.settle(weights)
+pub fn build(book: Rulebook, places: Places) -> Report {
+  tally = Tally.new(book, places)
+  fates = book.contests.settle(tally.weights)
 
   var ids = fates.keys() + tally.blocked.keys() + tally.negated.keys()
   ids.sort()
@@ -63,68 +52,63 @@ pub fn build(book: Rulebook, findings: [Finding]) -> Report {
 
   var report = Report { tags: [], near_misses: [] }
   for id in ids {
-    category = hierarchy.categories[id].path
-    if tally.miss(book, id, fates.get(id)) is some((reason, evidence)) {
-      report.near_misses.push(NearMiss { category, reason, evidence })
+    fate = fates.get(id)
+    if fate == :assigned {
+      report.tags.push(tag_for(book, tally, id))
     } else {
-      report.tags.push(Tag { category, weight: weights[id], evidence: tally.counted[id] })
+      report.near_misses.push(near_miss_for(book, tally, id, fate))
     }
   }
 
   report
 }
 
-fn Tally.new(book: Rulebook, findings: [Finding]) -> Tally {
-  var tally = Tally {}
-
-  // The vetoes come first, since they decide which evidence counts.
-  for finding in findings {
-    rule = book.rules[finding.number]
-    if rule.effect is :vetoes and not finding.outcome.is_negated {
-      tally.vetoes.get_or_insert(rule.category, []).push(evidence_of(book, finding))
-    }
-  }
-
-  for finding in findings {
-    rule = book.rules[finding.number]
-    :adds_weight(weight) = rule.effect else continue
-    evidence = evidence_of(book, finding)
-    if finding.outcome.is_negated {
-      tally.negated.get_or_insert(rule.category, []).push(evidence)
-      continue
-    }
-
-    tally.supports.push(Support { category: rule.category, weight })
-    lineage = book.contests.hierarchy.lineage(rule.category)
-    if lineage.any(id => tally.vetoes.has(id)) {
-      tally.blocked.get_or_insert(rule.category, []).push(evidence)
-    } else {
-      for id in lineage { tally.counted.get_or_insert(id, []).push(evidence) }
-    }
-  }
-
-  tally
+fn tag_for(book: Rulebook, tally: Tally, id: CategoryId) -> Tag {
+  evidence = evidence_of(book, tally.counted[id])
+  Tag { category: book.path(id), weight: tally.weights[id], evidence }
 }
 
-fn evidence_of(book: Rulebook, finding: Finding) -> Evidence {
-  rule = book.rules[finding.number]
-  category = book.contests.hierarchy.categories[rule.category].path
-  Evidence { category, line: rule.line, matches: finding.outcome.matches }
-}
-
-// Returns why a category wasn't assigned and the evidence that it had, or none if it was assigned.
-fn Tally.miss(self, book: Rulebook, id: CategoryId, fate: Fate?) -> (Reason, List<Evidence>)? {
-  claim (result is none) == (fate == :assigned)
-
-  hierarchy = book.contests.hierarchy
+// A category has no fate if it entered no contest.
+fn near_miss_for(book: Rulebook, tally: Tally, id: CategoryId, fate: Fate?) -> NearMiss {
+  category = book.path(id)
   match fate {
-    some(:assigned) => none
-    some(:outranked(winner)) => (:outranked(hierarchy.categories[winner].path), @counted[id])
-    some(:parent_lost) => (:parent_lost, @counted[id])
-    none if @blocked.has(id) => {
-      vetoes = hierarchy.lineage(id).flat_map(above => @vetoes.get(above) else [])
-      (:vetoed(vetoes), @blocked[id])
+    some(:assigned) => panic("an assigned category isn't a near miss")
+    some(:outranked(winner)) => NearMiss {
+      category,
+      reason: :outranked(book.path(winner)),
+      evidence: evidence_of(book, tally.counted[id]),
     }
-    none => (:negated, @negated[id])
+    some(:parent_lost) => NearMiss {
+      category,
+      reason: :parent_lost,
+      evidence: evidence_of(book, tally.counted[id]),
+    }
+    none if tally.blocked.has(id) => NearMiss {
+      category,
+      reason: :vetoed(vetoes_against(book, tally, id)),
+      evidence: evidence_of(book, tally.blocked[id]),
+    }
+    none => NearMiss { category, reason: :negated, evidence: evidence_of(book, tally.negated[id]) }
   }
+}
+
+// Returns the vetoes on a category itself, then those on its parent, and so on.
+fn vetoes_against(book: Rulebook, tally: Tally, id: CategoryId) -> List<Evidence> {
+  var vetoes = List<Evidence>()
+  for above in book.contests.hierarchy.lineage(id) {
+    if tally.vetoes.get(above) is some(findings) { vetoes.append(evidence_of(book, findings)) }
+  }
+
+  vetoes
+}
+
+fn evidence_of(book: Rulebook, findings: [Finding]) -> List<Evidence> {
+  findings.map(finding => {
+    rule = book.rules[finding.number]
+    Evidence {
+      category: book.path(rule.category),
+      line: rule.line,
+      matches: finding.outcome.matches,
+    }
+  })
 }

@@ -24,6 +24,8 @@ pub data Rule { category: CategoryId, line: Int, effect: Effect }
 
 pub type Effect = adds_weight(u32) | vetoes
 
+pub fn Rulebook.path(self, id: CategoryId) -> Str { @contests.hierarchy.categories[id].path }
+
 // A category that an `exclusive` names. It may be declared later in the file.
 type Member { path: Text, offset: Size }
 
