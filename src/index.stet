@@ -132,6 +132,23 @@ fn Index.filed_under_any(self, terms: [Term]) -> List<Size> {
   numbers
 }
 
+// Whether there's a true finding for just the patterns that match or are negated, in order.
+pub spec fn Index.has_findings(self, places: Places, findings: [Finding]) -> Bool {
+  (every finding in findings { @has_finding(places, finding) })
+    and (every number, pattern in @patterns {
+      if pattern.fits(places) {
+        any finding in findings { finding.number == number }
+      }
+    })
+    and every j in 0..findings.size {
+      every i in 0..j { findings[i].number < findings[j].number }
+    }
+}
+
+pub spec fn Index.has_finding(self, places: Places, finding: Finding) -> Bool {
+  finding.number < @patterns.size and @patterns[finding.number].has_outcome(places, finding.outcome)
+}
+
 pub fn Index.check(self, places: Places) -> List<Finding> {
   // The index never changes the answer: this is what checking each pattern in turn would give.
   claim every finding in result {
@@ -143,8 +160,14 @@ pub fn Index.check(self, places: Places) -> List<Finding> {
   }
 
   claim every i in 1..result.size { result[i - 1].number < result[i].number }
+  claim @has_findings(places, result)
 
-  @candidates(places).filter_map(number => {
+  candidates = @candidates(places)
+  prove every number, pattern in @patterns {
+    if pattern.fits(places) { candidates.has(number) }
+  }
+
+  candidates.filter_map(number => {
     Finding { number, outcome: try @patterns[number].check(places) }
   })
 }

@@ -84,32 +84,43 @@ pub spec fn Match.is_in_one_sentence(self) -> Bool {
     and if @negated_by is some(other) { other.sentence == @span.sentence }
 }
 
-// Returns none if the pattern wouldn't match even without its negators.
-pub fn Pattern.check(self, places: Places) -> Outcome? {
-  // It matches exactly when each clause has a place with all its neighbors and no negator.
-  claim (result is some(outcome) and not outcome.is_negated)
-    == every clause in @clauses { clause.holds(places) }
+// Whether the pattern matches the document.
+pub spec fn Pattern.holds(self, places: Places) -> Bool {
+  every clause in @clauses { clause.holds(places) }
+}
 
-  // The reported matches are real, and a negated one never counts.
-  claim if result is some(outcome) {
-    not outcome.matches.is_empty() and every found in outcome.matches {
-      (outcome.is_negated or found.negated_by is none)
-        and any clause in @clauses { clause.explains(places, found) }
-    }
-  }
-
-  // No match that stands is left out.
-  claim if result is some(outcome) {
-    every clause in @clauses { clause.is_all_in(places, outcome.matches) }
-  }
-
-  claim (result is not none) == every clause in @clauses {
+// Whether the pattern would match if it had no negators.
+pub spec fn Pattern.fits(self, places: Places) -> Bool {
+  every clause in @clauses {
     any anchor: Span { clause.fits(places, anchor) }
   }
+}
+
+// Whether these are the matches to report. Each is real, none that stands is left out, and one is
+// negated exactly when the pattern is.
+pub spec fn Pattern.has_matches(self, places: Places, matches: [Match]) -> Bool {
+  not matches.is_empty()
+    and (every found in matches {
+      any clause in @clauses { clause.explains(places, found) }
+    })
+    and (every clause in @clauses { clause.is_all_in(places, matches) })
+    and @holds(places) == every found in matches { found.negated_by is none }
+}
+
+pub spec fn Pattern.has_outcome(self, places: Places, outcome: Outcome) -> Bool {
+  @fits(places) and outcome.is_negated != @holds(places) and @has_matches(places, outcome.matches)
+}
+
+// Returns none if the pattern wouldn't match even without its negators.
+pub fn Pattern.check(self, places: Places) -> Outcome? {
+  claim (result is not none) == @fits(places)
+  claim if @holds(places) { result is not none }
+  claim if result is some(outcome) { @has_outcome(places, outcome) }
 
   var matches = List<Match>(), is_negated = false
   for at, clause in @clauses {
     invariant every done in @clauses[..at] { done.is_all_in(places, matches) }
+    invariant is_negated == any found in matches { found.negated_by is not none }
     invariant every done in @clauses[..at] {
       any anchor: Span { done.fits(places, anchor) }
     }
@@ -193,6 +204,7 @@ pub fn Pattern.requirements(self) -> List<List<Term>> {
 pub fn Pattern.could_match(self, places: Places) -> Bool {
   claim result == every terms in @requirements() { places.finds_any(terms) }
   claim if @check(places) is not none { result }
+  claim if @fits(places) { result }
 
   @clauses.all(clause => {
     places.finds_any(clause.terms) and clause.needs.all(need => places.finds_any(need.terms))
