@@ -9,9 +9,13 @@
 pub module
 
 import scan
+import ./src/hierarchy { CategoryId }
+import ./src/meaning { is_vetoed }
 import ./src/patterns
+import ./src/phrases { Term }
 import ./src/places { Places }
 import ./src/report
+import ./src/report_spec { assigns, has_right_tags }
 import ./src/rulebook { Rulebook }
 import ./src/spans
 import ./src/tokens
@@ -48,7 +52,44 @@ pub fn Tagger.categories(self) -> List<Text> {
 
 // Tags a document, given the tokens of each of its sentences. Their case doesn't matter.
 pub fn Tagger.tag(self, sentences: [List<Text>]) -> Report {
+  spec book = @book
+  spec places = @places_in(sentences)
+
+  // A category is assigned exactly when a rule counts for it, its parent is assigned, and no
+  // assigned rival outranks it. Each tag has its true weight, and the true matches of each rule
+  // that counts.
+  claim has_right_tags(book, places, result)
+
+  // A vetoed category is never assigned, and nor is anything below it.
+  claim every id: CategoryId {
+    if is_vetoed(book, places, id) { not assigns(book, result, id) }
+  }
+
+  // Two exclusive categories are never both assigned.
+  claim every a: CategoryId {
+    every b: CategoryId {
+      if book.contests.are_rivals(a, b) {
+        not (assigns(book, result, a) and assigns(book, result, b))
+      }
+    }
+  }
+
+  report.build(@book, @places_in(sentences))
+}
+
+fn Tagger.places_in(self, sentences: [List<Text>]) -> Places {
+  // A term is at just the spans whose words are one of its phrases, all in one sentence.
+  claim every term: Term {
+    every span: Span {
+      result.has(term, span)
+        == (span.is_inside(sentences)
+          and @book.table.has(
+            sentences[span.sentence][span.start..span.end].map(token => tokens.word_key(token)),
+            term,
+          ))
+    }
+  }
+
   keys = sentences.map(sentence => sentence.map(token => tokens.word_key(token)))
-  places = Places.new(@book.table.find(keys))
-  report.build(@book, places)
+  Places.new(@book.table.find(keys))
 }

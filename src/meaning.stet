@@ -65,3 +65,19 @@ pub spec fn weight_of_rule(book: Rulebook, number: Int) -> Int {
 pub spec fn weight_of(book: Rulebook, places: Places, id: CategoryId) -> Int {
   rules_with(book, places, :counted, id).sum(number => weight_of_rule(book, number))
 }
+
+// Whether some rule counts for a category. Only such a category can be assigned.
+pub spec fn has_support(book: Rulebook, places: Places, id: CategoryId) -> Bool {
+  not rules_with(book, places, :counted, id).is_empty()
+}
+
+// Priority decides, then weight, and then which was declared first.
+pub spec fn outranks(book: Rulebook, places: Places, a: CategoryId, b: CategoryId) -> Bool {
+  categories = book.contests.hierarchy.categories
+  (categories.get(a)?.priority else 0, weight_of(book, places, a), b)
+    > (categories.get(b)?.priority else 0, weight_of(book, places, b), a)
+}
+
+pub spec fn is_named(book: Rulebook, id: CategoryId, path: Str) -> Bool {
+  book.contests.hierarchy.categories.get(id) is some(category) and category.path == path
+}

@@ -3,8 +3,10 @@
 import ./contests { Fate }
 import ./hierarchy { CategoryId }
 import ./index { Finding }
+import ./meaning { has_support, is_vetoed, outranks }
 import ./patterns { Match }
 import ./places { Places }
+import ./report_spec { assigns, has_right_tags, is_true_evidence, is_true_tag }
 import ./rulebook { Rulebook }
 import ./tally { Tally }
 
@@ -43,6 +45,19 @@ pub fn Report.categories(self) -> List<Text> { @tags.map(tag => tag.category) }
 pub fn Report.has(self, category: Str) -> Bool { @tags.any(tag => tag.category == category) }
 
 pub fn build(book: Rulebook, places: Places) -> Report {
+  claim has_right_tags(book, places, result)
+  claim every id: CategoryId {
+    if is_vetoed(book, places, id) { not assigns(book, result, id) }
+  }
+
+  claim every a: CategoryId {
+    every b: CategoryId {
+      if book.contests.are_rivals(a, b) {
+        not (assigns(book, result, a) and assigns(book, result, b))
+      }
+    }
+  }
+
   tally = Tally.new(book, places)
   fates = book.contests.settle(tally.weights)
 
@@ -51,19 +66,39 @@ pub fn build(book: Rulebook, places: Places) -> Report {
   ids.dedup()
 
   var report = Report { tags: [], near_misses: [] }
-  for id in ids {
+  for at, id in ids {
+    invariant every other: CategoryId {
+      assigns(book, report, other) == (ids[..at].has(other) and fates.get(other) == :assigned)
+    }
+
+    invariant every tag in report.tags {
+      any other: CategoryId { is_true_tag(book, places, tag, other) }
+    }
+
     fate = fates.get(id)
     if fate == :assigned {
-      report.tags.push(tag_for(book, tally, id))
+      report.tags.push(tag_for(book, places, tally, id))
     } else {
       report.near_misses.push(near_miss_for(book, tally, id, fate))
+    }
+  }
+
+  prove every id: CategoryId { assigns(book, report, id) == (fates.get(id) == :assigned) }
+  prove every id: CategoryId { fates.has(id) == has_support(book, places, id) }
+  prove every a, _ in fates {
+    every b, _ in fates {
+      book.contests.outranks(tally.weights, a, b) == outranks(book, places, a, b)
     }
   }
 
   report
 }
 
-fn tag_for(book: Rulebook, tally: Tally, id: CategoryId) -> Tag {
+// Here and below, only the claims read `places`.
+fn tag_for(book: Rulebook, places: Places, tally: Tally, id: CategoryId) -> Tag {
+  proved require tally.is_right(book, places)
+  claim is_true_tag(book, places, result, id)
+
   evidence = evidence_of(book, tally.counted[id])
   Tag { category: book.path(id), weight: tally.weights[id], evidence }
 }
@@ -103,6 +138,15 @@ fn vetoes_against(book: Rulebook, tally: Tally, id: CategoryId) -> List<Evidence
 }
 
 fn evidence_of(book: Rulebook, findings: [Finding]) -> List<Evidence> {
+  claim result.size == findings.size
+  claim every places: Places {
+    every at, finding in findings {
+      if book.index.has_finding(places, finding) {
+        is_true_evidence(book, places, result[at], finding.number)
+      }
+    }
+  }
+
   findings.map(finding => {
     rule = book.rules[finding.number]
     Evidence {

@@ -39,6 +39,7 @@ pub spec fn Tally.is_right(self, book: Rulebook, places: Places) -> Bool {
     and every id: CategoryId {
       @weights.has(id) == @counted.has(id)
         and (@weights.get(id) else 0) == weight_of(book, places, id)
+        and if @weights.has(id) { not is_vetoed(book, places, id) }
     }
 }
 
@@ -156,6 +157,7 @@ fn weigh(
   claim every id: CategoryId {
     result.has(id) == not rules_with(book, places, :counted, id).is_empty()
       and (result.get(id) else 0) == weight_of(book, places, id)
+      and if result.has(id) { not is_vetoed(book, places, id) }
   }
 
   hierarchy = book.contests.hierarchy
