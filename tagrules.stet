@@ -15,7 +15,7 @@ import ./src/patterns
 import ./src/phrases { Term }
 import ./src/places { Places }
 import ./src/report
-import ./src/report_spec { assigns, has_right_tags }
+import ./src/report_spec { are_in_order, assigns, has_right_near_misses, has_right_tags }
 import ./src/rulebook { Rulebook }
 import ./src/spans
 import ./src/tokens
@@ -73,6 +73,14 @@ pub fn Tagger.tag(self, sentences: [List<Text>]) -> Report {
       }
     }
   }
+
+  // Each other category that has a rule which counts, is blocked or is negated is a near miss, with
+  // the true reason and evidence.
+  claim has_right_near_misses(book, places, result)
+
+  // Both lists are in the order that their categories were declared, with none twice.
+  claim are_in_order(book, result.tags.map(tag => tag.category))
+  claim are_in_order(book, result.near_misses.map(miss => miss.category))
 
   report.build(@book, @places_in(sentences))
 }

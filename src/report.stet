@@ -1,12 +1,17 @@
 // Turns the rules that matched a document into its tags and near misses.
 
+part report_proof
+
 import ./contests { Fate }
 import ./hierarchy { CategoryId }
 import ./index { Finding }
-import ./meaning { has_support, is_vetoed, outranks }
+import ./meaning { has_support, is_named, is_veto_against, is_vetoed, outranks, rules_with }
 import ./patterns { Match }
 import ./places { Places }
-import ./report_spec { assigns, has_right_tags, is_true_evidence, is_true_tag }
+import ./report_spec {
+  are_in_order, are_vetoes_against, assigns, comes_near, assigns_parent, defeats, has_lost_as_told,
+  has_right_near_misses, has_right_tags, is_true_evidence, is_true_near_miss, is_true_tag, misses,
+}
 import ./rulebook { Rulebook }
 import ./tally { Tally }
 
@@ -44,8 +49,13 @@ pub fn Report.categories(self) -> List<Text> { @tags.map(tag => tag.category) }
 
 pub fn Report.has(self, category: Str) -> Bool { @tags.any(tag => tag.category == category) }
 
+type Fates = Map<CategoryId, Fate>
+
 pub fn build(book: Rulebook, places: Places) -> Report {
   claim has_right_tags(book, places, result)
+  claim has_right_near_misses(book, places, result)
+  claim are_in_order(book, result.tags.map(tag => tag.category))
+  claim are_in_order(book, result.near_misses.map(miss => miss.category))
   claim every id: CategoryId {
     if is_vetoed(book, places, id) { not assigns(book, result, id) }
   }
@@ -59,42 +69,46 @@ pub fn build(book: Rulebook, places: Places) -> Report {
   }
 
   tally = Tally.new(book, places)
-  fates = book.contests.settle(tally.weights)
-
-  var ids = fates.keys() + tally.blocked.keys() + tally.negated.keys()
-  ids.sort()
-  ids.dedup()
-
-  var report = Report { tags: [], near_misses: [] }
-  for at, id in ids {
-    invariant every other: CategoryId {
-      assigns(book, report, other) == (ids[..at].has(other) and fates.get(other) == :assigned)
-    }
-
-    invariant every tag in report.tags {
-      any other: CategoryId { is_true_tag(book, places, tag, other) }
-    }
-
-    fate = fates.get(id)
-    if fate == :assigned {
-      report.tags.push(tag_for(book, places, tally, id))
-    } else {
-      report.near_misses.push(near_miss_for(book, tally, id, fate))
-    }
+  fates = settle(book, places, tally)
+  ids = mentioned(book, places, tally)
+  assigned = ids.filter(id => fates.get(id) == :assigned)
+  missed = ids.filter(id => fates.get(id) != :assigned)
+  report = Report {
+    tags: assigned.map(id => tag_for(book, places, tally, id)),
+    near_misses: missed.map(id => near_miss_for(book, places, tally, id, fates.get(id))),
   }
 
-  prove every id: CategoryId { assigns(book, report, id) == (fates.get(id) == :assigned) }
-  prove every id: CategoryId { fates.has(id) == has_support(book, places, id) }
-  prove every a, _ in fates {
-    every b, _ in fates {
-      book.contests.outranks(tally.weights, a, b) == outranks(book, places, a, b)
-    }
-  }
-
+  proof tags_are_right(book, places, fates, assigned, report)
+  proof near_misses_are_right(book, places, fates, missed, report)
   report
 }
 
 // Here and below, only the claims read `places`.
+fn settle(book: Rulebook, places: Places, tally: Tally) -> Fates {
+  proved require tally.is_right(book, places)
+  claim are_right_fates(book, places, result)
+
+  prove every a, _ in tally.weights {
+    every b, _ in tally.weights {
+      book.contests.outranks(tally.weights, a, b) == outranks(book, places, a, b)
+    }
+  }
+
+  book.contests.settle(tally.weights)
+}
+
+// Returns the categories that a report has to mention, in the order that they were declared.
+fn mentioned(book: Rulebook, places: Places, tally: Tally) -> List<CategoryId> {
+  proved require tally.is_right(book, places)
+  claim every id: CategoryId { result.has(id) == comes_near(book, places, id) }
+  claim is_rising(result)
+
+  var ids = tally.counted.keys() + tally.blocked.keys() + tally.negated.keys()
+  ids.sort()
+  ids.dedup()
+  ids
+}
+
 fn tag_for(book: Rulebook, places: Places, tally: Tally, id: CategoryId) -> Tag {
   proved require tally.is_right(book, places)
   claim is_true_tag(book, places, result, id)
@@ -104,7 +118,18 @@ fn tag_for(book: Rulebook, places: Places, tally: Tally, id: CategoryId) -> Tag 
 }
 
 // A category has no fate if it entered no contest.
-fn near_miss_for(book: Rulebook, tally: Tally, id: CategoryId, fate: Fate?) -> NearMiss {
+fn near_miss_for(
+  book: Rulebook,
+  places: Places,
+  tally: Tally,
+  id: CategoryId,
+  fate: Fate?,
+) -> NearMiss {
+  proved require tally.is_right(book, places)
+  proved require fate != :assigned and (fate is not none) == has_support(book, places, id)
+  claim is_true_near_miss(book, places, result, id)
+  claim tells_fate(book, result.reason, fate)
+
   category = book.path(id)
   match fate {
     some(:assigned) => panic("an assigned category isn't a near miss")
@@ -120,7 +145,7 @@ fn near_miss_for(book: Rulebook, tally: Tally, id: CategoryId, fate: Fate?) -> N
     }
     none if tally.blocked.has(id) => NearMiss {
       category,
-      reason: :vetoed(vetoes_against(book, tally, id)),
+      reason: :vetoed(vetoes_against(book, places, tally, id)),
       evidence: evidence_of(book, tally.blocked[id]),
     }
     none => NearMiss { category, reason: :negated, evidence: evidence_of(book, tally.negated[id]) }
@@ -128,9 +153,25 @@ fn near_miss_for(book: Rulebook, tally: Tally, id: CategoryId, fate: Fate?) -> N
 }
 
 // Returns the vetoes on a category itself, then those on its parent, and so on.
-fn vetoes_against(book: Rulebook, tally: Tally, id: CategoryId) -> List<Evidence> {
+fn vetoes_against(book: Rulebook, places: Places, tally: Tally, id: CategoryId) -> List<Evidence> {
+  proved require tally.is_right(book, places)
+  claim are_vetoes_against(book, places, result, id)
+
+  lineage = book.contests.hierarchy.lineage(id)
   var vetoes = List<Evidence>()
-  for above in book.contests.hierarchy.lineage(id) {
+  for at, above in lineage {
+    invariant every veto in vetoes {
+      any number in 0..book.rules.size {
+        is_veto_against(book, places, number, id) and is_true_evidence(book, places, veto, number)
+      }
+    }
+
+    invariant every done in lineage[..at] {
+      every number in rules_with(book, places, :veto, done) {
+        any veto in vetoes { is_true_evidence(book, places, veto, number) }
+      }
+    }
+
     if tally.vetoes.get(above) is some(findings) { vetoes.append(evidence_of(book, findings)) }
   }
 

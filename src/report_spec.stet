@@ -2,9 +2,9 @@
 // part of the package's interface.
 
 import ./hierarchy { CategoryId }
-import ./meaning { Role, has_support, is_named, outranks, rules_with, weight_of }
+import ./meaning { Role, has_support, is_named, is_veto_against, outranks, rules_with, weight_of }
 import ./places { Places }
-import ./report { Evidence, Report, Tag }
+import ./report { Evidence, NearMiss, Report, Tag }
 import ./rulebook { Rulebook }
 
 pub spec fn assigns(book: Rulebook, report: Report, id: CategoryId) -> Bool {
@@ -47,6 +47,94 @@ pub spec fn is_true_tag(book: Rulebook, places: Places, tag: Tag, id: CategoryId
   is_named(book, id, tag.category)
     and tag.weight == weight_of(book, places, id)
     and is_evidence_for(book, places, tag.evidence, :counted, id)
+}
+
+// Whether the near misses are true, and none is left out.
+pub spec fn has_right_near_misses(book: Rulebook, places: Places, report: Report) -> Bool {
+  (every miss in report.near_misses {
+    any id: CategoryId {
+      is_true_near_miss(book, places, miss, id) and has_lost_as_told(book, places, report, miss, id)
+    }
+  })
+    and every id: CategoryId {
+      misses(book, report, id) == (comes_near(book, places, id) and not assigns(book, report, id))
+    }
+}
+
+pub spec fn misses(book: Rulebook, report: Report, id: CategoryId) -> Bool {
+  any miss in report.near_misses { is_named(book, id, miss.category) }
+}
+
+pub spec fn comes_near(book: Rulebook, places: Places, id: CategoryId) -> Bool {
+  has_support(book, places, id)
+    or not rules_with(book, places, :blocked, id).is_empty()
+    or not rules_with(book, places, :negated, id).is_empty()
+}
+
+// Whether the near miss is this category's, with the true evidence for its reason.
+pub spec fn is_true_near_miss(
+  book: Rulebook,
+  places: Places,
+  miss: NearMiss,
+  id: CategoryId,
+) -> Bool {
+  is_named(book, id, miss.category) and match miss.reason {
+    :outranked(_) | :parent_lost => is_evidence_for(book, places, miss.evidence, :counted, id)
+    :vetoed(vetoes) => is_evidence_for(book, places, miss.evidence, :blocked, id)
+      and are_vetoes_against(book, places, vetoes, id)
+    :negated => is_evidence_for(book, places, miss.evidence, :negated, id)
+      and not has_support(book, places, id)
+      and rules_with(book, places, :blocked, id).is_empty()
+  }
+}
+
+// Whether the report's tags bear out a reason that blames another category.
+pub spec fn has_lost_as_told(
+  book: Rulebook,
+  places: Places,
+  report: Report,
+  miss: NearMiss,
+  id: CategoryId,
+) -> Bool {
+  match miss.reason {
+    :outranked(path) => assigns_parent(book, report, id) and any winner: CategoryId {
+      is_named(book, winner, path) and defeats(book, places, report, winner, id)
+    }
+    :parent_lost => not assigns_parent(book, report, id)
+    :vetoed(_) | :negated => true
+  }
+}
+
+// Whether these are the vetoes that matched on this category or above it, with none left out.
+pub spec fn are_vetoes_against(
+  book: Rulebook,
+  places: Places,
+  vetoes: [Evidence],
+  id: CategoryId,
+) -> Bool {
+  (every veto in vetoes {
+    any number in 0..book.rules.size {
+      is_veto_against(book, places, number, id) and is_true_evidence(book, places, veto, number)
+    }
+  })
+    and every number in 0..book.rules.size {
+      if is_veto_against(book, places, number, id) {
+        any veto in vetoes { is_true_evidence(book, places, veto, number) }
+      }
+    }
+}
+
+// Whether these categories are in the order that they were declared, with none twice.
+pub spec fn are_in_order(book: Rulebook, paths: [Text]) -> Bool {
+  every j, later in paths {
+    every i in 0..j { is_declared_before(book, paths[i], later) }
+  }
+}
+
+pub spec fn is_declared_before(book: Rulebook, first: Str, second: Str) -> Bool {
+  book.contests.hierarchy.id_of(first) is some(a)
+    and book.contests.hierarchy.id_of(second) is some(b)
+    and a < b
 }
 
 // Whether there's evidence, and it's one piece for each rule that has this role, in order.
