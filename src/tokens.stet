@@ -10,6 +10,11 @@ pub type Document {
   pub readonly sentences: List<List<Text>>,
   offsets: List<List<Size>>,
 }
+  // Each token is in the text at its offset.
+  claim @offsets.size == @sentences.size and every number, sentence in @sentences {
+    @offsets[number].size == sentence.size
+      and every at, token in sentence { appears_at(@text, token, @offsets[number][at]) }
+  }
 
 const sentence_ends = ".!?…‼⁇⁈⁉。．！？｡؟۔।॥։።\u{2029}"
 const line_breaks = "\n\r\u{b}\u{c}\u{85}\u{2028}"
@@ -21,9 +26,17 @@ const meaningful_marks = "#%&@"
 // like, whatever the case of the next word, or at a line that has no tokens. A single line break
 // doesn't end one, since mail is often wrapped.
 pub fn Document.new(text: Str) -> Document {
+  claim result.text == text
+
   var document = Document { text, sentences: [], offsets: [] }
   var offset: Size = 0, starts_sentence = true, is_line_blank = true
-  for piece in words.pieces(text) {
+  pieces = words.pieces(text)
+  for at, piece in pieces {
+    invariant document.text == text and offset == words.joined(pieces[..at]).size
+
+    prove words.joined(pieces)
+      == words.joined(pieces[..at]) + piece.bytes + words.joined(pieces[at + 1..])
+    prove appears_at(text, piece, offset)
     if starts_with_one_of(piece, line_breaks) {
       starts_sentence = starts_sentence or is_line_blank
       is_line_blank = true
@@ -44,6 +57,9 @@ pub fn Document.new(text: Str) -> Document {
 pub fn split(text: Str) -> List<List<Text>> { Document.new(text).sentences }
 
 fn Document.push(edit self, token: Str, offset: Size, starts_sentence: Bool) {
+  proved require appears_at(@text, token, offset)
+  claim @text == old @text
+
   if starts_sentence {
     @sentences.push([])
     @offsets.push([])
@@ -66,6 +82,11 @@ fn is_token_char(c: Char) -> Bool {
 // Returns where a span of this document starts and ends in `text`, in bytes.
 pub fn Document.byte_range(self, span: Span) -> (Size, Size) {
   require span.sentence < @sentences.size and span.end <= @sentences[span.sentence].size
+
+  // The range starts with the span's first token, and ends with its last.
+  spec first = @sentences[span.sentence][span.start]
+  spec last = @sentences[span.sentence][span.end - 1]
+  claim appears_at(@text, first, result.0) and appears_at(@text, last, result.1 - last.size)
 
   offsets = @offsets[span.sentence]
   (offsets[span.start], offsets[span.end - 1] + @sentences[span.sentence][span.end - 1].size)

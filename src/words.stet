@@ -2,13 +2,19 @@
 
 import unicode
 
+pub spec fn joined(parts: [Str]) -> [u8] { parts.flat_map(part => part.bytes) }
+
 // Splits a text into whole words, and the single characters between them. Joined, they're the text.
 pub fn pieces(text: Str) -> List<Str> {
+  claim joined(result) == text.bytes
+
   var all = List<Str>(), start: Size = 0, at: Size = 0
 
   // `last` is the latest letter or digit of the word in progress, if there is one.
   var last: Char? = none
   while at < text.size {
+    invariant start <= at <= text.size and joined(all) == text.bytes[..start]
+
     grapheme = first_grapheme(text[at..])
     c = grapheme.chars.first() else panic("a grapheme isn't empty")
     end = at + grapheme.size
