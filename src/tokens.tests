@@ -46,3 +46,19 @@ test "no sign hides the end of a sentence or a word" {
   expect split("no{sign}{each(". ", "!", "。")}refund").last() == ["refund"]
   expect split("no{sign} refund")[0].last() == "refund"
 }
+
+// The exception is the dotless i, whose capital is a plain I.
+test "each letter is the same word in either case, and however its accent is encoded" {
+  letters = unicode.category_ranges("LC") else panic("the cased letters are a category")
+  for range in letters.chunks(2) {
+    for code in range[0]..=range[1] {
+      letter = Char.of(u32(code)) else panic("a letter is a character")
+      if letter == 'ı' { continue }
+
+      word = "a{letter}b"
+      for typed in [unicode.upper(word), unicode.lower(word), unicode.nfd(word)] {
+        expect split(typed) == [[typed]] and word_key(typed) == word_key(word)
+      }
+    }
+  }
+}
