@@ -118,10 +118,6 @@ pub fn Hierarchy.weigh(self, supports: [Support], vetoed: Set<CategoryId>) -> Ma
       weights.has(id) == any done in supports[..at] { @counts_for(done, id, vetoed) }
     }
 
-    invariant every id: CategoryId {
-      (weights.get(id) else 0) == @weight_of(id, supports[..at], vetoed)
-    }
-
     add_to_each(edit weights, @credited(support.category, vetoed), support.weight)
   }
 

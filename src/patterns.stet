@@ -121,9 +121,6 @@ pub fn Pattern.check(self, places: Places) -> Outcome? {
   for at, clause in @clauses {
     invariant every done in @clauses[..at] { done.is_all_in(places, matches) }
     invariant is_negated == any found in matches { found.negated_by is not none }
-    invariant every done in @clauses[..at] {
-      any anchor: Span { done.fits(places, anchor) }
-    }
 
     outcome = try clause.check(places)
     is_negated = is_negated or outcome.is_negated

@@ -9,7 +9,7 @@ import ./meaning { has_support, is_named, is_veto_against, is_vetoed, outranks, 
 import ./patterns { Match }
 import ./places { Places }
 import ./report_spec {
-  are_in_order, are_vetoes_against, assigns, comes_near, assigns_parent, defeats, has_lost_as_told,
+  are_in_order, are_vetoes_against, assigns, assigns_parent, comes_near, defeats, has_lost_as_told,
   has_right_near_misses, has_right_tags, is_true_evidence, is_true_near_miss, is_true_tag, misses,
 }
 import ./rulebook { Rulebook }

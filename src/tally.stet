@@ -217,10 +217,11 @@ proof fn no_rule_is_missed(
   numbers = kept.map(finding => Int(finding.number))
   rules = rules_with(book, places, role, id)
   prove every number in numbers { rules.has(number) }
+
+  // A rule that has a role matched or was negated, so the index has a finding for it.
   prove every number in rules { numbers.has(number) } by {
     prove has_role(book, places, number, role, id)
     prove book.index.patterns[number].fits(places)
-    prove any finding in findings { finding.number == number }
     prove any finding in kept { finding.number == number }
   }
 

@@ -34,8 +34,6 @@ pub fn Document.new(text: Str) -> Document {
   for at, piece in pieces {
     invariant document.text == text and offset == words.joined(pieces[..at]).size
 
-    prove words.joined(pieces)
-      == words.joined(pieces[..at]) + piece.bytes + words.joined(pieces[at + 1..])
     prove appears_at(text, piece, offset)
     if starts_with_one_of(piece, line_breaks) {
       starts_sentence = starts_sentence or is_line_blank
