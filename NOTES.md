@@ -9,6 +9,7 @@ SPEC.md is silent on these. Each says what was decided.
 - **Can exclusive categories be in different branches?** Yes. But a rule file is refused if a category's parent would depend on a contest that the category is part of, since some documents could then have no answer that follows the priorities. That includes a category that's exclusive with its own ancestor, even by way of a third.
 - **Does a parent stay if its only evidence is from a child that lost a contest?** Yes, and that evidence adds to its weight. A ticket that isn't tagged billing/refund can still be about billing. A vetoed child's evidence doesn't count.
 - **Which near misses are reported?** Besides the vetoed ones that SPEC.md asks for, those that were negated or outranked, or whose parent lost.
+- **Is "Node.JS" one word or two sentences?** Two, since it looks just like "refund.Also". So a rule for "node.js" doesn't match it, though case is otherwise ignored.
 
 ## Rules that always hold
 1. The index never changes the answer that checking every rule would give.
@@ -28,3 +29,4 @@ SPEC.md is silent on these. Each says what was decided.
 - Names of lists and categories are made of letters, digits, `_` and `-`, and their case counts.
 - `Document` keeps `#`, `%`, `&` and `@` as tokens, and treats a line with only punctuation as blank.
 - A period with no space after it is part of the word, unless it's between a small letter and a capital, as in "refund.Also". A hyphen splits a word in two, in rules and documents alike.
+- `'`, `’`, `‘` and `ʼ` are the same apostrophe inside a word. A backtick or `´` typed for one is a symbol, and splits the word.

@@ -60,7 +60,7 @@ In a pattern, A and B are each a `"quoted phrase"`, a list's name, or a choice s
 | `A within 3 of B within 5 of C unless within 2 after D` | Where all of them hold. **Every distance is measured from A.** |
 | `PATTERN and PATTERN` | If each matches somewhere in the document, in any sentence. |
 
-Words match whatever their case, and whether or not an apostrophe is curly. Accents count, and nothing is stemmed, so put "refunds" in a list beside "refund".
+Words match whatever their case, and whether or not an apostrophe is curly. Accents count, and nothing is stemmed, so put "refunds" in a list beside "refund". Case does matter in two places: a period between a small letter and a capital ends a sentence, as in "Node.JS", and the Turkish İ and ı aren't paired with i and I.
 
 ## How categories are chosen
 1. A category's evidence is the `match` rules that matched in it or below it, apart from those that a veto blocks. Its weight is the sum of their weights, with each rule counted once.
@@ -84,19 +84,34 @@ A piece of `Evidence` has a rule's `category`, its `line` in the rule file, and 
 
 `Document` keeps words and symbols, and drops punctuation. It ends a sentence at a period, a question mark or the like, or at a blank line, but not at a single line break. It doesn't know abbreviations, so "Mr." ends a sentence, but "example.com" and "3.50" are one word each. In scripts that have no spaces, such as Chinese and Thai, each character is a token. If that doesn't suit your text, use `parse_with` and pass your own tokens.
 
-With 50,000 rules, parsing takes about 0.3 s, and a ticket of 100 words about 20 µs. A sentence of a million words takes about 0.5 s. A report lists every match of every rule that matched, so limit the size of documents that strangers send.
+With 50,000 rules, parsing takes about 0.3 s, and a ticket of 100 words about 20 µs. A sentence of a million words takes about 0.5 s. A report lists every match of every rule that matched, so limit the size of documents that strangers send. Phrases are meant to be short: one of thousands of words that repeats itself is very slow to find.
 
 ## What's proved
-These hold for every call that returns. Each is about one stage of `tag`.
-- **The index never changes the answer.** It gives just the outcomes that checking each rule in turn would, in the same order, and it only checks rules whose required terms are all in the document.
+These are proved of the `Report` that `tagger.tag` returns, for any rules and any sentences. The claims are on `Tagger.tag`, in the terms of src/meaning.stet and src/report_spec.stet.
+- **The index never changes the answer.** Everything below is stated over every rule, with no index.
+- **A category is assigned exactly when it should be:** a rule counts for it, its parent is assigned, and no assigned rival outranks it by priority, then weight, then order. So a child never comes without its parent.
+- **Two exclusive categories are never both assigned.**
+- **A veto always blocks.** Nothing at or below it is assigned, and the rules there add no weight above it.
+- **A tag has its true weight and evidence.** There's one piece for each rule that counts, in order, with that rule's category and line.
+- **Positions are real.** A match's span holds one of its rule's phrases. It has a `nearby` span for each `within`, in order. Those and any `negated_by` span hold the words that the rule asks for there, are in reach and on the right side, and are the nearest that are. No match that stands is left out.
 - **Nothing reaches across a sentence boundary.** A phrase is found exactly where its tokens are in a row in one sentence, and the nearby and negating words of a match are in that sentence.
-- **A negated match never counts.** A rule matches exactly when each of its parts has a place with all its nearby words in reach and no negating word, and each match that it then reports is such a place.
-- **A veto always blocks.** A category that's vetoed, or is below one that is, gets no weight and enters no contest. Any other's weight is the sum of the unblocked rules in it and below it.
-- **At most one exclusive category is assigned.** A category is only assigned with its parent. One that has evidence only loses with its parent, or to an assigned rival that outranks it by priority, then weight, then order. This relies on the order in which contests are held, which is checked each time rules are parsed.
+- **A negated match never counts,** as evidence or as a veto.
+- **Near misses are true, and none is left out.** Every unassigned category that has a rule which counts, is blocked or is negated is one, with the true reason and evidence. A vetoed one has every veto that matched on it or above it.
+- **Both lists are in the order of declaration,** and no category is listed twice.
+
+Of a `Document`, it's proved that each token is in the text at the offset that's kept for it, and that `byte_range` starts with a span's first token and ends with its last.
+
+Where the proofs stop:
+- They start from the rules as they were read, and from the sentences that `tag` is given. Two tokens count as the same word if `word_key` says so.
+- They cover calls that return. That `tag` doesn't panic is only tested.
+
+## What's checked at run time
+The proofs rely on holding a parent's contest before its child's, and rivals' together. That order is checked each time rules are parsed.
 
 ## What's only tested
-- Reading a rule file, splitting text, and ignoring case.
-- Passing one stage's results to the next, and building the report, with its near misses.
-- That a rule reports all of its matches, and the nearest of several nearby words.
+- **Reading a rule file,** which includes what each phrase, list and `exclusive` stands for, and which files are refused.
+- **Splitting text** into sentences and tokens, and ignoring case, apostrophes and how an accent is encoded.
+- **Details of a report:** which of two equally near words is given, which of several `unless` parts or winning rivals is named, that a rule's matches and a category's vetoes come in order and once each, and which negated matches are shown. So are `report.has`, `report.categories` and `quote`.
+- **Speed,** by test/scale.stet, which prints its times and checks the answers.
 
-Apart from splitting text and ignoring case, which have tests of their own, those are compared on random rule files with a plain tagger that checks every rule at every position (tests/).
+tests/agreement.tests compares whole reports on random rule files with a plain tagger that checks every rule at every position. It does so on ready-made tokens, and on ordinary text in varied case and punctuation, where each reported span also has to be the bytes that its words were typed at. tests/any_text.tests checks on arbitrary text that a phrase matches a document made of it, and that a sentence ends whatever is on either side.
