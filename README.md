@@ -88,7 +88,7 @@ With 50,000 rules, parsing takes about 0.3 s, and a ticket of 100 words about 20
 
 ## What's proved
 These are proved of the `Report` that `tagger.tag` returns, for any rules and any sentences. The claims are on `Tagger.tag`, in the terms of src/meaning.stet and src/report_spec.stet.
-- **The index never changes the answer.** Everything below is stated over every rule, with no index.
+- **The index never changes the answer.** Everything below is stated over every rule, with no index. The candidates that it picks are just the rules whose required terms are all in the document.
 - **A category is assigned exactly when it should be:** a rule counts for it, its parent is assigned, and no assigned rival outranks it by priority, then weight, then order. So a child never comes without its parent.
 - **Two exclusive categories are never both assigned.**
 - **A veto always blocks.** Nothing at or below it is assigned, and the rules there add no weight above it.

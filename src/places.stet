@@ -69,10 +69,10 @@ pub fn Places.terms(self) -> List<Term> {
 }
 
 pub fn Places.is_found(self, term: Term) -> Bool {
-  claim if not result {
-    every span: Span { not @has(term, span) }
-  }
+  claim result == any span: Span { @has(term, span) }
 
+  // A term is only kept if it has a first place.
+  prove if @of_term.get(term) is some(spans) { @has(term, spans.by_start[0]) }
   @of_term.has(term)
 }
 
