@@ -45,6 +45,13 @@ test "nothing reaches across a sentence boundary" {
   expect tag("No. I want a refund").has("billing/refund")
 }
 
+// These are an interrobang, a Burmese and a Khmer period, and an Amharic question mark.
+test "nothing reaches across the sentence mark of another script" {
+  mark = each("‽", "။", "។", "፧")
+  expect tag("I want it{mark} Refund") == Report { tags: [], near_misses: [] }
+  expect tag("No{mark} I want a refund").has("billing/refund")
+}
+
 test "a negated match is a near miss" {
   found = Match { span: at(0, 4, 5), nearby: [at(0, 2, 3)], negated_by: at(0, 1, 2) }
   evidence: List<Evidence> = [Evidence { category: "billing/refund", line: 8, matches: [found] }]
