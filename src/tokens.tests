@@ -12,6 +12,25 @@ test "a sentence ends at its mark, whatever comes next" {
   expect shown("返金。不要") == "返 金 / 不 要"
 }
 
+// Returns the characters that have a Unicode property, or are in a general category.
+fn chars_with(property: Str) -> List<Char> {
+  ranges = unicode.property_ranges(property) else panic("Unicode has no {property}")
+  var chars = List<Char>()
+  for range in ranges.chunks(2) {
+    for code in range[0]..=range[1] {
+      chars.push(Char.of(u32(code)) else panic("{property} has only characters"))
+    }
+  }
+
+  chars
+}
+
+test "the marks that end a sentence are Unicode's, and the ellipsis" {
+  ends = chars_with("Sentence_Terminal") + ['…']
+  wrong = chars_with("P").filter(mark => (split("no{mark} refund").size == 2) != ends.has(mark))
+  expect wrong == []
+}
+
 test "a blank line ends a sentence, and a wrapped line doesn't" {
   expect shown(each("money\nback", "money \r\n back")) == "money back"
   expect shown(each("money\n\nback", "money\r\n \r\nback", "money\n---\nback")) == "money / back"
@@ -49,16 +68,12 @@ test "no sign hides the end of a sentence or a word" {
 
 // The exception is the dotless i, whose capital is a plain I.
 test "each letter is the same word in either case, and however its accent is encoded" {
-  letters = unicode.category_ranges("LC") else panic("the cased letters are a category")
-  for range in letters.chunks(2) {
-    for code in range[0]..=range[1] {
-      letter = Char.of(u32(code)) else panic("a letter is a character")
-      if letter == 'ı' { continue }
+  for letter in chars_with("LC") {
+    if letter == 'ı' { continue }
 
-      word = "a{letter}b"
-      for typed in [unicode.upper(word), unicode.lower(word), unicode.nfd(word)] {
-        expect split(typed) == [[typed]] and word_key(typed) == word_key(word)
-      }
+    word = "a{letter}b"
+    for typed in [unicode.upper(word), unicode.lower(word), unicode.nfd(word)] {
+      expect split(typed) == [[typed]] and word_key(typed) == word_key(word)
     }
   }
 }
