@@ -16,7 +16,9 @@ pub type Document {
       and every at, token in sentence { appears_at(@text, token, @offsets[number][at]) }
   }
 
-const sentence_ends = ".!?…‼⁇⁈⁉。．！？｡؟۔।॥։።\u{2029}"
+// The periods, question marks and the like of every script, as the first and last of each range.
+const terminals = unicode.property_ranges("Sentence_Terminal") else panic("Unicode lists these")
+
 const line_breaks = "\n\r\u{b}\u{c}\u{85}\u{2028}"
 
 // Unicode calls these punctuation, but without them "C#" would be "C", and "5%" would be "5".
@@ -38,7 +40,7 @@ pub fn Document.new(text: Str) -> Document {
     if starts_with_one_of(piece, line_breaks) {
       starts_sentence = starts_sentence or is_line_blank
       is_line_blank = true
-    } else if starts_with_one_of(piece, sentence_ends) {
+    } else if piece.chars.first() is some(first) and ends_sentence(first) {
       starts_sentence = true
     } else if piece.chars.any(is_token_char) {
       document.push(piece, offset, starts_sentence)
@@ -70,6 +72,13 @@ fn Document.push(edit self, token: Str, offset: Size, starts_sentence: Bool) {
 
 fn starts_with_one_of(piece: Str, set: Str) -> Bool {
   piece.chars.first() is some(first) and set.chars.any(c => c == first)
+}
+
+fn ends_sentence(c: Char) -> Bool {
+  if c is '…' | '\u{2029}' { return true }  // The second separates paragraphs.
+
+  unicode.category(c).label[0] == 'P'
+    and terminals.chunks(2).any(range => range[0] <= Int(c) <= range[1])
 }
 
 fn is_token_char(c: Char) -> Bool {
