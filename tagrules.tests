@@ -66,6 +66,14 @@ test "a negating word counts whichever way its apostrophe curls" {
   expect tag("I want a ‘refund’").has("billing/refund")
 }
 
+test "a negating word counts when an accent is typed for its apostrophe" {
+  expect misses("I don{each("´", "`")}t want a refund") == [("billing/refund", :negated)]
+}
+
+test "the apostrophe that Unicode calls a letter isn't part of the word beside it" {
+  expect tag("I want a ʼrefundʼ").has("billing/refund")
+}
+
 test "a vetoed category is a near miss, and doesn't count for its parent or defeat a rival" {
   text = "I want a refund. See your refund policy."
   found = Match { span: at(1, 2, 4), nearby: [], negated_by: none }
