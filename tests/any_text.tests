@@ -44,6 +44,19 @@ test "a phrase matches a document that's made of it" (text: ShortText, seed: u64
   for phrase in awkward_texts(seed) { check_phrase(phrase) }
 }
 
+test "any apostrophe can stand for any other, wherever it is" (seed: u64) {
+  for text in awkward_texts(seed) {
+    phrase = "'a{text}a'".replace("\n", "")
+    if Document(phrase).sentences.size != 1 { continue }
+
+    tagger = Tagger.parse("category a \{ match \"{phrase}\" }")
+    report = tagger.tag(Document(phrase).sentences)
+    for other in ["’", "‘", "‛", "ʼ", "′", "＇"] {
+      expect tagger.tag(Document(phrase.replace("'", other)).sentences) == report
+    }
+  }
+}
+
 fn check_boundary(first: Str, second: Str) {
   apart = Document(first).sentences + Document(second).sentences
   for boundary in [".\n", "!\n", "?\n", "。\n", "\n\n"] {

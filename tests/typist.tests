@@ -7,7 +7,7 @@ import random { Rng }
 const spellings: List<List<Text>> = [
   ["refund", "Refund", "REFUND", "re\u{ad}fund"],
   ["refunds", "Refunds"],
-  ["don't", "don’t", "Don't", "DON’T", "don‘t", "donʼt"],
+  ["don't", "don’t", "Don't", "DON’T", "don‘t", "donʼt", "don´t", "Don`t", "don′t", "don＇t"],
   ["dont", "DONT"],
   ["café", "CAFÉ", "cafe\u{301}", "Cafe\u{301}"],
   ["cafe", "CAFE"],
