@@ -29,4 +29,4 @@ SPEC.md is silent on these. Each says what was decided.
 - Names of lists and categories are made of letters, digits, `_` and `-`, and their case counts.
 - `Document` keeps `#`, `%`, `&` and `@` as tokens, and treats a line with only punctuation as blank.
 - A period with no space after it is part of the word, unless it's between a small letter and a capital, as in "refund.Also". A hyphen splits a word in two, in rules and documents alike.
-- `'`, `’`, `‘` and `ʼ` are the same apostrophe inside a word. A backtick or `´` typed for one is a symbol, and splits the word.
+- `'`, `’`, `‘`, `‛`, `ʼ`, `′` and `＇` are the same apostrophe. So are `´` and a backtick inside a word, but anywhere else those two are symbols.

@@ -82,8 +82,11 @@ fn ends_sentence(c: Char) -> Bool {
 }
 
 fn is_token_char(c: Char) -> Bool {
-  label = unicode.category(c).label
-  label[0] is 'L' | 'N' | 'S' or meaningful_marks.chars.any(mark => mark == c)
+  match unicode.category(c).label[0] {
+    'L' => not words.is_apostrophe(c)
+    'N' | 'S' => true
+    else => meaningful_marks.chars.any(mark => mark == c)
+  }
 }
 
 // Returns where a span of this document starts and ends in `text`, in bytes.
@@ -106,17 +109,17 @@ pub fn Document.quote(self, span: Span) -> Str {
 }
 
 // Two tokens are the same word if they have the same key. That ignores case, how an accent is
-// encoded, whether an apostrophe is curly, and invisible characters such as a soft hyphen.
+// encoded, how an apostrophe is typed, and invisible characters such as a soft hyphen.
 pub fn word_key(token: Str) -> Text {
-  if token.is_ascii() { return token.trim().lower_ascii() }
+  if token.is_ascii() and not token.has('`') { return token.trim().lower_ascii() }
 
   var visible = ""
   for c in token.chars {
     if not unicode.is_default_ignorable(c) {
-      visible.push_char(if c is '’' | '‘' { '\'' } else { c })
+      visible.push_char(if words.is_apostrophe(c) { '\'' } else { c })
     }
   }
 
-  // This apostrophe is a letter to Unicode. It's replaced last, since "ŉ" folds to it and an n.
+  // Folding can bring an apostrophe back, since "ŉ" becomes ʼ and an n.
   unicode.name_key(visible).replace("\u{2bc}", "'")
 }

@@ -39,7 +39,8 @@ fn first_grapheme(text: Str) -> Str {
   if grapheme.size == 1 { return grapheme }
 
   for (at, c) in unicode.char_indices(grapheme) {
-    if at > 0 and unicode.category(c).label[0] is 'P' | 'Z' { return grapheme[..at] }
+    is_gap = is_apostrophe(c) or unicode.category(c).label[0] is 'P' | 'Z'
+    if at > 0 and is_gap { return grapheme[..at] }
   }
 
   grapheme
@@ -50,19 +51,23 @@ fn continues_word(before: Char, c: Char, next: Char?) -> Bool {
 
   after = next else return false
   is_word_char(after) and match c {
-    '\'' | '’' | '‘' | '\u{ad}' | '\u{2060}' => true  // The last two are invisible joiners.
+    '\u{ad}' | '\u{2060}' => true  // These are invisible joiners.
     ',' => before.is_digit() and after.is_digit()
 
     // "example.com" is a word, but "refund.Also" is two sentences that lack a space.
     '.' => not (unicode.is_lower(before) and unicode.is_upper(after))
-    else => false
+    else => is_apostrophe(c)
   }
 }
+
+// These are all typed for an apostrophe. Unicode calls the two accents symbols, and ʼ a letter.
+pub fn is_apostrophe(c: Char) -> Bool { c is '\'' | '’' | '‘' | '‛' | 'ʼ' | '′' | '＇' | '´' | '`' }
 
 // It takes a dictionary to find the words of a script that has no spaces. So each of its characters
 // stands alone, and a word in a rule is matched as a phrase of them.
 fn is_word_char(c: Char) -> Bool {
   (c == '_' or unicode.category(c).label[0] is 'L' | 'M' | 'N')
+    and not is_apostrophe(c)
     and c != 'ー'  // Both kinds of Japanese kana use this, so Unicode gives it neither script.
     and unicode.script(c) is not (:han | :hiragana | :katakana | :thai | :lao | :khmer | :myanmar)
 }
