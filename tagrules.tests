@@ -74,6 +74,12 @@ test "the apostrophe that Unicode calls a letter isn't part of the word beside i
   expect tag("I want a ʼrefundʼ").has("billing/refund")
 }
 
+test "underscores for emphasis hide neither a word nor the end of a sentence" {
+  expect misses("I do _not_ want a refund") == [("billing/refund", :negated)]
+  expect tag("I want a __refund__").has("billing/refund")
+  expect tag("_I want it._ Refund") == Report { tags: [], near_misses: [] }
+}
+
 test "a vetoed category is a near miss, and doesn't count for its parent or defeat a rival" {
   text = "I want a refund. See your refund policy."
   found = Match { span: at(1, 2, 4), nearby: [], negated_by: none }
