@@ -31,6 +31,16 @@ test "the marks that end a sentence are Unicode's, and the ellipsis" {
   expect wrong == []
 }
 
+test "no punctuation, space or control character hides a word or a period that it's beside" {
+  marks = ["P", "Z", "Cc", "Cf"].flat_map(category => chars_with(category))
+  wrong = marks.filter(mark => {
+    keys = split("{mark}not{mark}.{mark}So{mark}").map(tokens => tokens.map(word_key))
+    keys != [["not"], ["so"]]
+  })
+
+  expect wrong == ['#', '%', '&', '@']  // These are kept as tokens.
+}
+
 test "a blank line ends a sentence, and a wrapped line doesn't" {
   expect shown(each("money\nback", "money \r\n back")) == "money back"
   expect shown(each("money\n\nback", "money\r\n \r\nback", "money\n---\nback")) == "money / back"

@@ -34,12 +34,13 @@ const gaps_in_a_line: List<Text> = [
   ": ",
   ") (",
   "' '",
+  "_ _",
 ]
 
 const gaps_that_wrap: List<Text> = ["\n", "\r\n", ",\n  ", "\" \n\""]
 
 const sentence_ends: List<Text> = [
-  ". ", ".\n", "!", "? ", "?! ", "... ", "…", "。", ".\" ", "\n\n", "\r\n \r\n", "\n---\n",
+  ". ", ".\n", "!", "? ", "?! ", "... ", "…", "。", ".\" ", "._ ", "\n\n", "\r\n \r\n", "\n---\n",
 ]
 
 const margins: List<Text> = ["", "", " ", "\n\n", "...", "'", "\u{feff}"]
