@@ -29,4 +29,5 @@ SPEC.md is silent on these. Each says what was decided.
 - Names of lists and categories are made of letters, digits, `_` and `-`, and their case counts.
 - `Document` keeps `#`, `%`, `&` and `@` as tokens, and treats a line with only punctuation as blank.
 - A period with no space after it is part of the word, unless it's between a small letter and a capital, as in "refund.Also". A hyphen splits a word in two, in rules and documents alike.
+- One underscore, soft hyphen or word joiner between two letters or digits is part of the word. Any other underscore is punctuation, so "_not_" is "not". A zero-width space or a direction mark splits a word.
 - `'`, `’`, `‘`, `‛`, `ʼ`, `′` and `＇` are the same apostrophe. So are `´` and a backtick inside a word, but anywhere else those two are symbols.

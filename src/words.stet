@@ -33,8 +33,13 @@ pub fn pieces(text: Str) -> List<Str> {
 }
 
 // Unicode joins a few signs, such as the Arabic end of a verse, to whatever comes next. That
-// mustn't hide a period or a space, so this stops short of any.
+// mustn't split a word or hide a period. So those that aren't letters stand alone, and the rest
+// stop short of any punctuation or space.
 fn first_grapheme(text: Str) -> Str {
+  if text.chars.first() is some(first) and unicode.category(first).label == "Cf" {
+    return text[..first.utf8_size()]
+  }
+
   grapheme = unicode.first_graphemes(text, 1)
   if grapheme.size == 1 { return grapheme }
 
@@ -51,7 +56,7 @@ fn continues_word(before: Char, c: Char, next: Char?) -> Bool {
 
   after = next else return false
   is_word_char(after) and match c {
-    '\u{ad}' | '\u{2060}' => true  // These are invisible joiners.
+    '_' | '\u{ad}' | '\u{2060}' => true  // The last two are invisible joiners.
     ',' => before.is_digit() and after.is_digit()
 
     // "example.com" is a word, but "refund.Also" is two sentences that lack a space.
@@ -66,7 +71,7 @@ pub fn is_apostrophe(c: Char) -> Bool { c is '\'' | '’' | '‘' | '‛' | 'ʼ'
 // It takes a dictionary to find the words of a script that has no spaces. So each of its characters
 // stands alone, and a word in a rule is matched as a phrase of them.
 fn is_word_char(c: Char) -> Bool {
-  (c == '_' or unicode.category(c).label[0] is 'L' | 'M' | 'N')
+  unicode.category(c).label[0] is 'L' | 'M' | 'N'
     and not is_apostrophe(c)
     and c != 'ー'  // Both kinds of Japanese kana use this, so Unicode gives it neither script.
     and unicode.script(c) is not (:han | :hiragana | :katakana | :thai | :lao | :khmer | :myanmar)
