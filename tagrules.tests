@@ -107,6 +107,11 @@ test "weight decides equal priorities, and repeating a match adds none" {
   expect misses(text) == [("billing", :outranked("outage")), ("billing/dispute", :parent_lost)]
 }
 
+test "a word in half-width kana matches before a digit or a Latin letter" {
+  tagger = Tagger.parse(`category server { match "ｻｰﾊﾞｰ" }`)
+  expect tagger.tag(Document(each("ｻｰﾊﾞｰ2台", "ｻｰﾊﾞｰPC")).sentences).has("server")
+}
+
 test "a tagger lists its categories, and a bad rule says where it is" {
   expect Tagger.parse(rules).categories()
     == ["billing", "billing/refund", "billing/dispute", "outage"]
