@@ -41,6 +41,17 @@ test "no punctuation, space or control character hides a word or a period that i
   expect wrong == ['#', '%', '&', '@']  // These are kept as tokens.
 }
 
+// "scx" includes the letters that a script shares. One that it shares with Latin can join a word.
+test "each letter of a script without spaces is a token" {
+  scripts = ["Han", "Hiragana", "Katakana", "Thai", "Lao", "Khmer", "Myanmar"]
+  latin = Set.of(chars_with("scx=Latin"))
+  letters = scripts
+    .flat_map(script => chars_with("scx={script}"))
+    .filter(c => unicode.is_letter(c) and not latin.has(c))
+
+  expect letters.filter(letter => split("{letter}2") != [["{letter}", "2"]]) == []
+}
+
 test "a blank line ends a sentence, and a wrapped line doesn't" {
   expect shown(each("money\nback", "money \r\n back")) == "money back"
   expect shown(each("money\n\nback", "money\r\n \r\nback", "money\n---\nback")) == "money / back"
