@@ -73,6 +73,11 @@ pub fn is_apostrophe(c: Char) -> Bool { c is '\'' | '’' | '‘' | '‛' | 'ʼ'
 fn is_word_char(c: Char) -> Bool {
   unicode.category(c).label[0] is 'L' | 'M' | 'N'
     and not is_apostrophe(c)
-    and c != 'ー'  // Both kinds of Japanese kana use this, so Unicode gives it neither script.
+    and not is_shared_in_japanese(c)
     and unicode.script(c) is not (:han | :hiragana | :katakana | :thai | :lao | :khmer | :myanmar)
+}
+
+// Several Japanese scripts use these letters, so Unicode gives them to none.
+fn is_shared_in_japanese(c: Char) -> Bool {
+  c is 'ー' | 'ｰ' | 'ﾞ' | 'ﾟ' | '〆' | '〼' | '〱'..='〵'
 }
