@@ -37,6 +37,11 @@ test "a file may be empty, and a name may be in any script" {
 
 test "a byte order mark is skipped" { expect refusal("\u{feff}category a \{}") == "accepted" }
 
+test "a comment ends at a carriage return" {
+  book = parse("category a \{ match \"a\" # Not for tests:\rveto \"test\"\n}", tokens.split)
+  expect book.rules.map(rule => rule.effect) == [:adds_weight(1), :vetoes]
+}
+
 test "a statement in the wrong place is refused" {
   expect refusal(`match "a"`) == "1:1: expected `list`, `category` or `exclusive`"
   expect refusal("category a \{\n  veto \"a\" weight 2 }")
