@@ -110,6 +110,18 @@ fn Author.file(edit self) {
   }
 }
 
+// Returns the file with comments on some lines, and the line breaks of any mix of editors.
+fn Author.saved(edit self) -> Text {
+  var saved = ""
+  for line in @text.lines() {
+    saved.add(line)
+    if @rng.chance(0.3) { saved.add(` # "Not a rule: veto "a" }`) }
+    saved.add(["\n", "\r\n", "\r"][@rng.below(3)])
+  }
+
+  saved
+}
+
 // Gives the tagger a document as ready-made tokens, some of whose sentences may be empty.
 fn Author.tag_tokens(edit self, tagger: Tagger, count: Int) -> Report {
   sentences = List.filled_by(count, _ => @some_words(@rng.below(9)))
@@ -165,7 +177,7 @@ fn compare(seed: u64, input: Input) -> List<Text> {
 
   var author = Author { rng, words }
   author.file()
-  tagger = Tagger.parse(author.text) catch error {
+  tagger = Tagger.parse(author.saved()) catch error {
     expect plain.is_circular(author.rules) and error.message.contains("circular")
     return ["circular"]
   }
