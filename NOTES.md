@@ -24,7 +24,7 @@ SPEC.md is silent on these. Each says what was decided.
 - A rule's negated matches are left out if the same part of it has another match that stands. A negated rule is only reported if its category has no other evidence, and a negated veto never is.
 - A vetoed near miss is reported for the category whose own rule matched, with the nearest category's vetoes first.
 - Tags and near misses are in the order that their categories were declared, and evidence in the order of the rules.
-- A phrase is refused if it has no words or a sentence ends inside it. It can't contain a double quote or a line break.
+- A phrase is refused if it has no words or a sentence ends inside it. It can't contain a double quote or a line break. A line of a rule file ends at LF, CR LF or CR.
 - A weight is from 1 to 4,294,967,295, a distance is at least 1, and a priority may be negative.
 - Names of lists and categories are made of letters, digits, `_` and `-`, and their case counts.
 - `Document` keeps `#`, `%`, `&` and `@` as tokens, and treats a line with only punctuation as blank.

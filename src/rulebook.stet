@@ -40,7 +40,8 @@ type Draft {
   groups: List<List<Member>> = [],
 }
 
-pub fn parse(text: Str, take split: fn(Str) -> List<List<Text>>) -> Rulebook {
+pub fn parse(file: Str, take split: fn(Str) -> List<List<Text>>) -> Rulebook {
+  text = syntax.with_line_feeds(file)
   var input = syntax.open(text)
   var draft = Draft { vocabulary: Vocabulary.new(split), lines: LineIndex.new(text) }
   while input.skip_to_token() is not none { draft.read_statement(edit input) }

@@ -42,6 +42,11 @@ test "a comment ends at a carriage return" {
   expect book.rules.map(rule => rule.effect) == [:adds_weight(1), :vetoes]
 }
 
+test "a phrase can't contain any kind of line break" {
+  expect refusal("category a \{\r match \"a{each("\n", "\r\n", "\r")}b\" }")
+    == "2:8: this quote isn't closed on its line"
+}
+
 test "a statement in the wrong place is refused" {
   expect refusal(`match "a"`) == "1:1: expected `list`, `category` or `exclusive`"
   expect refusal("category a \{\n  veto \"a\" weight 2 }")

@@ -3,6 +3,9 @@
 import scan { Scanner }
 import unicode
 
+// A Scanner only ends a line or a comment at a line feed. Every offset stays the same.
+pub fn with_line_feeds(text: Str) -> Text { text.replace("\r\n", " \n").replace("\r", "\n") }
+
 pub fn open(text: Str) -> Scanner {
   var input = scan.new(text, scan.Comments { line: "#" })
   _ = input.eat("\u{feff}")  // Some editors start a file with a byte order mark.

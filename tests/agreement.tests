@@ -111,12 +111,12 @@ fn Author.file(edit self) {
 }
 
 // Returns the file with comments on some lines, and the line breaks of any mix of editors.
-fn Author.saved(edit self) -> Text {
-  var saved = ""
+fn Author.saved(self, seed: u64) -> Text {
+  var saved = "", rng = random.new(seed)
   for line in @text.lines() {
     saved.add(line)
-    if @rng.chance(0.3) { saved.add(` # "Not a rule: veto "a" }`) }
-    saved.add(["\n", "\r\n", "\r"][@rng.below(3)])
+    if rng.chance(0.3) { saved.add(` # "Not a rule: veto "a" }`) }
+    saved.add(["\n", "\r\n", "\r"][rng.below(3)])
   }
 
   saved
@@ -177,7 +177,7 @@ fn compare(seed: u64, input: Input) -> List<Text> {
 
   var author = Author { rng, words }
   author.file()
-  tagger = Tagger.parse(author.saved()) catch error {
+  tagger = Tagger.parse(author.saved(seed)) catch error {
     expect plain.is_circular(author.rules) and error.message.contains("circular")
     return ["circular"]
   }

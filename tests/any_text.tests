@@ -19,9 +19,11 @@ fn awkward_texts(seed: u64) -> List<Text> {
   })
 }
 
+fn as_phrase(text: Str) -> Text { text.replace("\"", "").replace("\n", "").replace("\r", "") }
+
 // A phrase is either refused, or matches all of a document that's made of it.
 fn check_phrase(text: Str) {
-  phrase = text.replace("\"", "").replace("\n", "")
+  phrase = as_phrase(text)
   document = Document(phrase)
   tagger = Tagger.parse("category a \{ match \"{phrase}\" }") catch _ {
     expect document.sentences.size != 1
@@ -46,7 +48,7 @@ test "a phrase matches a document that's made of it" (text: ShortText, seed: u64
 
 test "any apostrophe can stand for any other, wherever it is" (seed: u64) {
   for text in awkward_texts(seed) {
-    phrase = "'a{text}a'".replace("\n", "")
+    phrase = as_phrase("'a{text}a'")
     if Document(phrase).sentences.size != 1 { continue }
 
     tagger = Tagger.parse("category a \{ match \"{phrase}\" }")
