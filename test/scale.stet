@@ -6,11 +6,18 @@ import tagrules { Document, Tagger }
 const rule_count = 50_000
 const list_size = 5_000
 
+// This leaves room for a machine that's much slower.
+const time_limit = 20s
+
 data Wrong { what: Text }
+data Slow { what: Text }
 
 fn check(what: Str, is_right: Bool, start: MonotonicTime) {
   if not is_right { fail Wrong { what } }
-  Console.print("{what}: {Clock.monotonic() - start}")
+
+  time = Clock.monotonic() - start
+  Console.print("{what}: {time}")
+  if time > time_limit { fail Slow { what } }
 }
 
 // Every rule shares a common word and a long list, and all the categories are exclusive.
@@ -40,15 +47,17 @@ fn main() {
 
   check("10,000 tickets of 100 words", are_tagged.all(is_tagged => is_tagged), start)
 
-  start = Clock.monotonic()
-  everything = Document(List.filled_by(rule_count, n => "Please do1 item{n}. ").join(""))
-  report = tagger.tag(everything.sentences)
-  is_last_best = report.categories() == ["all", "all/c{rule_count - 1}"]
-  check(
-    "one document that matches every rule",
-    is_last_best and report.near_misses.size == rule_count - 1,
-    start,
-  )
+  for (what, mark) in [("document", ". "), ("sentence", ", ")] {
+    start = Clock.monotonic()
+    everything = Document(List.filled_by(rule_count, n => "Please do1 item{n}{mark}").join(""))
+    report = tagger.tag(everything.sentences)
+    is_last_best = report.categories() == ["all", "all/c{rule_count - 1}"]
+    check(
+      "one {what} that matches every rule",
+      is_last_best and report.near_misses.size == rule_count - 1,
+      start,
+    )
+  }
 
   start = Clock.monotonic()
   far = Tagger.parse(`category a { match "a" within 9999999 of "b" unless within 1 after "not" }`)
