@@ -1,3 +1,4 @@
+import random
 import ./phrases { Occurrence }
 
 // In these tests each letter is a word and a term, and a period ends a sentence.
@@ -5,7 +6,7 @@ fn terms(letters: Str) -> List<Term> { letters.bytes.map(letter => Term { number
 
 fn at(start: Size, sentence: Size = 0) -> Span { Span { sentence, start, end: start + 1 } }
 
-fn check(clauses: List<Clause>, text: Str) -> Outcome? {
+fn places_in(text: Str) -> Places {
   var occurrences = List<Occurrence>()
   for sentence, letters in text.split('.').list() {
     for start, term in terms(letters) {
@@ -13,7 +14,11 @@ fn check(clauses: List<Clause>, text: Str) -> Outcome? {
     }
   }
 
-  Pattern { clauses }.check(Places.new(occurrences))
+  Places.new(occurrences)
+}
+
+fn check(clauses: List<Clause>, text: Str) -> Outcome? {
+  Pattern { clauses }.check(places_in(text))
 }
 
 // An a with a b within 2 words, unless it's within 2 words after an n.
@@ -59,4 +64,14 @@ test "every clause has to match, in any sentence" {
 test "an anchor that's commoner than its neighbor is found in each of the neighbor's sentences" {
   outcome = check([guarded_a], "aaa.ab.aa.bba.a") else panic("it matches")
   expect outcome.matches.map(found => found.span) == [at(0, sentence: 1), at(2, sentence: 3)]
+}
+
+test "the anchors that are tried are limited by the neighbor, and not by the document" (seed: u64) {
+  var rng = random.new(seed), text = ""
+  for _ in 0..rng.below(200) {
+    text.add(if rng.chance(0.95) { "a" } else { ["b", "x", "."][rng.below(3)] })
+  }
+
+  // Each b has two words in reach on either side.
+  expect guarded_a.anchors(places_in(text)).size <= 4 * text.count("b")
 }
