@@ -149,8 +149,8 @@ fn Clause.check(self, places: Places) -> Outcome? {
   Outcome { is_negated, matches }
 }
 
-// Returns the places worth trying. Many rules may share a common anchor, so each only tries the
-// sentences that have its rarest neighbor.
+// Returns the places worth trying. Many rules may share a common anchor, so each only tries those
+// that are near its rarest neighbor.
 fn Clause.anchors(self, places: Places) -> List<Span> {
   claim every span in result { places.has_any(@terms, span) }
   claim every span: Span {
@@ -159,7 +159,7 @@ fn Clause.anchors(self, places: Places) -> List<Span> {
 
   if @needs.min_by(need => places.count(need.terms)) is some(rarest)
       and places.count(rarest.terms) < places.count(@terms) {
-    return places.spans_beside(@terms, rarest.terms)
+    return places.spans_beside(@terms, rarest.terms, rarest.reach)
   }
 
   places.spans_of(@terms)

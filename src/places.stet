@@ -2,6 +2,7 @@
 
 import ./phrases { Occurrence, Term }
 import ./spans { Reach, Span }
+import ./windows { Window, has_an_end_in, windows_around }
 
 pub type Places { of_term: Map<Term, SortedSpans> }
 
@@ -98,26 +99,24 @@ pub fn Places.count(self, terms: [Term]) -> Int {
   terms.sum(term => @of_term.get(term)?.by_start.size else 0)
 }
 
-// Like `spans_of`, but only looks in the sentences that have one of `others`.
-pub fn Places.spans_beside(self, terms: [Term], others: [Term]) -> List<Span> {
+// Like `spans_of`, but only looks within a distance of the places of `others`.
+pub fn Places.spans_beside(self, terms: [Term], others: [Term], reach: Reach) -> List<Span> {
   claim every span in result { @has_any(terms, span) }
   claim every span: Span {
     every other: Span {
-      is_beside = @has_any(others, other) and other.sentence == span.sentence
+      is_beside = @has_any(others, other) and reach.covers(span, other)
       if is_beside and @has_any(terms, span) { result.has(span) }
     }
   }
 
-  var sentences = @spans_of(others).map(span => span.sentence)
-  sentences.dedup()
-
+  windows = windows_around(@spans_of(others), reach.distance)
   var spans = List<Span>()
   for at, term in terms {
     invariant every span: Span {
-      spans.has(span) == (@has_any(terms[..at], span) and sentences.has(span.sentence))
+      spans.has(span) == (@has_any(terms[..at], span) and has_an_end_in(span, windows))
     }
 
-    if @of_term.get(term) is some(found) { spans.append(found.in_sentences(sentences)) }
+    if @of_term.get(term) is some(found) { spans.append(found.in_windows(windows)) }
   }
 
   spans.sort()
@@ -125,22 +124,44 @@ pub fn Places.spans_beside(self, terms: [Term], others: [Term]) -> List<Span> {
   spans
 }
 
-fn SortedSpans.in_sentences(self, sentences: [Size]) -> List<Span> {
+fn SortedSpans.in_windows(self, windows: [Window]) -> List<Span> {
   claim every span: Span {
-    result.has(span) == (@by_start.has(span) and sentences.has(span.sentence))
+    result.has(span) == (@by_start.has(span) and has_an_end_in(span, windows))
   }
 
-  sentences.flat_map(sentence => @in_sentence(sentence))
+  windows.flat_map(window => @starting_in(window) + @ending_in(window))
 }
 
-fn SortedSpans.in_sentence(self, sentence: Size) -> List<Span> {
+fn SortedSpans.starting_in(self, window: Window) -> List<Span> {
   claim every span: Span {
-    result.has(span) == (@by_start.has(span) and span.sentence == sentence)
+    result.has(span) == (@by_start.has(span) and window.has(span.sentence, span.start))
   }
 
-  first = @by_start.partition_point(span => span.sentence < sentence)
-  end = @by_start.partition_point(span => span.sentence <= sentence)
+  first = @by_start.partition_point(span => {
+    (span.sentence, i128(span.start)) < (window.sentence, window.start)
+  })
+
+  end = @by_start.partition_point(span => {
+    (span.sentence, i128(span.start)) < (window.sentence, window.end)
+  })
+
   copy @by_start[first..end]
+}
+
+fn SortedSpans.ending_in(self, window: Window) -> List<Span> {
+  claim every span: Span {
+    result.has(span) == (@by_start.has(span) and window.has(span.sentence, span.end - 1))
+  }
+
+  first = @by_end.partition_point(span => {
+    (span.sentence, i128(span.end)) <= (window.sentence, window.start)
+  })
+
+  end = @by_end.partition_point(span => {
+    (span.sentence, i128(span.end)) <= (window.sentence, window.end)
+  })
+
+  copy @by_end[first..end]
 }
 
 // Returns the place of one of these terms that's nearest to the anchor, if one is within reach.
