@@ -64,4 +64,9 @@ fn main() {
   sentence = Document("a b not a ".repeat(250_000))
   matches = far.tag(sentence.sentences).tags[0].evidence[0].matches
   check("one sentence of a million words", matches.size == 250_000, start)
+
+  start = Clock.monotonic()
+  long = Tagger.parse("category a \{ match \"{"ha ".repeat(2_000)}\" }")
+  laughs = long.tag(Document("ha ".repeat(4_000)).sentences).tags[0].evidence[0].matches
+  check("a phrase of one word 2,000 times", laughs.size == 2_001, start)
 }
