@@ -38,10 +38,7 @@ fn check_phrase(text: Str) {
   expect tagger.tag(Document("Hello. See\n{phrase}\nplease").sentences).has("a")
 }
 
-// A phrase that repeats itself takes cubic time to find, which is minutes for thousands of words.
-type ShortText = Text where it.size <= 200
-
-test "a phrase matches a document that's made of it" (text: ShortText, seed: u64) {
+test "a phrase matches a document that's made of it" (text: Text, seed: u64) {
   check_phrase(text)
   for phrase in awkward_texts(seed) { check_phrase(phrase) }
 }
