@@ -84,7 +84,7 @@ A piece of `Evidence` has a rule's `category`, its `line` in the rule file, and 
 
 `Document` keeps words and symbols, and drops punctuation. It ends a sentence at an ellipsis, at any mark that Unicode lists as ending one, such as a period or a question mark, or at a blank line, but not at a single line break. It doesn't know abbreviations, so "Mr." ends a sentence, but "example.com" and "3.50" are one word each. In Chinese, Japanese, Thai, Lao, Khmer and Burmese, which have no spaces, each character is a token. If that doesn't suit your text, use `parse_with` and pass your own tokens.
 
-With 50,000 rules, parsing takes about 0.3 s, and a ticket of 100 words about 20 µs. A sentence of a million words takes about 0.5 s. A report lists every match of every rule that matched, so limit the size of documents that strangers send. Phrases are meant to be short: one of thousands of words that repeats itself is very slow to find.
+With 50,000 rules, parsing takes about 0.3 s, and a ticket of 100 words about 20 µs. A sentence of a million words takes about 0.5 s. A report lists every match of every rule that matched, so limit the size of documents that strangers send.
 
 ## What's proved
 These are proved of the `Report` that `tagger.tag` returns, for any rules and any sentences. The claims are on `Tagger.tag`, in the terms of src/meaning.stet and src/report_spec.stet.

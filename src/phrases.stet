@@ -7,19 +7,35 @@ pub data Term { number: Size }
 
 pub data Occurrence { term: Term, span: Span }
 
-// Says which terms each phrase belongs to. Each prefix of a phrase has an entry too, so that a
-// search can stop at the first word that no phrase continues with.
-pub type PhraseTable { entries: Map<List<Text>, List<Term>> }
-  claim has_all_prefixes(@entries)
+type NodeId = Size
 
-spec fn has_all_prefixes(entries: Map<List<Text>, List<Term>>) -> Bool {
-  every words, _ in entries {
-    every size in 1..words.size { entries.has(words[..size]) }
+const root: NodeId = 0
+
+// Stands for the first words of some phrase. `terms` are those that have just these words as one.
+type Node { next: Map<Text, NodeId> = Map(), terms: List<Term> = [] }
+
+// Says which terms each phrase belongs to. It's a trie, so a search takes one step for each word,
+// and stops at the first that no phrase continues with. For the proofs, `node_of` says which words
+// each node stands for.
+pub type PhraseTable { nodes: List<Node>, node_of: ProofOnly<SpecMap<List<Text>, NodeId>> }
+  claim @node_of.get([]) == root
+  claim every _, node in @node_of { node < @nodes.size }
+  claim every words, node in @node_of {
+    every word: Text { @nodes[node].next.get(word) == @node_of.get(words + [word]) }
   }
-}
+
+  claim every words, _ in @node_of {
+    every size in 0..words.size { @node_of.has(words[..size]) }
+  }
+
+  claim every words, node in @node_of {
+    every others, other in @node_of {
+      if node == other { words == others }
+    }
+  }
 
 pub spec fn PhraseTable.has(self, words: [Text], term: Term) -> Bool {
-  @entries.get(words) is some(terms) and terms.has(term)
+  @node_of.get(words) is some(node) and @nodes[node].terms.has(term)
 }
 
 // Whether one of the term's phrases is at that span.
@@ -32,7 +48,10 @@ pub fn PhraseTable.new() -> PhraseTable {
     every term: Term { not result.has(words, term) }
   }
 
-  PhraseTable { entries: Map() }
+  PhraseTable {
+    nodes: [Node {}],
+    node_of: proof_only(SpecMap<List<Text>, NodeId>().with_entry([], root)),
+  }
 }
 
 pub fn PhraseTable.add(edit self, phrase: [Text], term: Term) {
@@ -43,19 +62,36 @@ pub fn PhraseTable.add(edit self, phrase: [Text], term: Term) {
     }
   }
 
-  for size in 1..phrase.size {
-    invariant has_all_prefixes(@entries)
+  var node = root
+  for at in 0..phrase.size {
+    invariant @node_of.get(phrase[..at]) == node
     invariant every words: List<Text> {
       every other: Term { @has(words, other) == (old self).has(words, other) }
     }
 
-    invariant every shorter in 1..size { @entries.has(phrase[..shorter]) }
-
-    prove every shorter in 1..size { phrase[..size][..shorter] == phrase[..shorter] }
-    _ = @entries.get_or_insert(phrase[..size], [])
+    node = @child(node, phrase, at)
   }
 
-  @entries.get_or_insert(phrase, []).push_unique(term)
+  @nodes[node].terms.push(term)
+}
+
+// Returns the node that follows another by the word `phrase[at]`, and adds it if it's new.
+fn PhraseTable.child(edit self, parent: NodeId, phrase: [Text], at: Size) -> NodeId {
+  proved require at < phrase.size and @node_of.get(phrase[..at]) == parent
+  claim @node_of.get(phrase[..at + 1]) == result
+  claim every words: List<Text> {
+    every term: Term { @has(words, term) == (old self).has(words, term) }
+  }
+
+  word = phrase[at]
+  prove phrase[..at] + [word] == phrase[..at + 1]
+  if @nodes[parent].next.get(word) is some(known) { return known }
+
+  child = @nodes.size
+  @nodes.push(Node {})
+  @nodes[parent].next[word] = child
+  @node_of = proof_only(@node_of.with_entry(phrase[..at + 1], child))
+  child
 }
 
 // Returns every occurrence of every term, including those that overlap.
@@ -68,15 +104,19 @@ pub fn PhraseTable.find(self, sentences: [List<Text>]) -> List<Occurrence> {
   var found = List<Occurrence>()
   for sentence, words in sentences {
     for start in 0..words.size {
+      var node = root
       for last in start..words.size {
         invariant @is_found_before(sentences, found, sentence, start, last + 1)
+        invariant @node_of.get(words[start..last]) == node
 
-        terms = @entries.get(words[start..last + 1]) else {
-          prove every end in last + 1..words.size + 1 { not @entries.has(words[start..end]) }
+        prove words[start..last] + [words[last]] == words[start..last + 1]
+        node = @nodes[node].next.get(words[last]) else {
+          prove every end in last + 1..words.size + 1 { not @node_of.has(words[start..end]) }
 
           break
         }
 
+        terms = @nodes[node].terms
         span = Span { sentence, start, end: last + 1 }
         spec earlier = found
         for at, term in terms {
