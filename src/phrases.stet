@@ -64,6 +64,7 @@ pub fn PhraseTable.add(edit self, phrase: [Text], term: Term) {
 
   var node = root
   for at in 0..phrase.size {
+    // The node stands for the words so far, so the term ends up on the whole phrase.
     invariant @node_of.get(phrase[..at]) == node
     invariant every words: List<Text> {
       every other: Term { @has(words, other) == (old self).has(words, other) }
