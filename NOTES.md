@@ -10,6 +10,11 @@ SPEC.md is silent on these. Each says what was decided.
 - **Does a parent stay if its only evidence is from a child that lost a contest?** Yes, and that evidence adds to its weight. A ticket that isn't tagged billing/refund can still be about billing. A vetoed child's evidence doesn't count.
 - **Which near misses are reported?** Besides the vetoed ones that SPEC.md asks for, those that were negated or outranked, or whose parent lost.
 - **Is "Node.JS" one word or two sentences?** Two, since it looks just like "refund.Also". So a rule for "node.js" doesn't match it, though case is otherwise ignored.
+- **Is "order 123.Please" one word or two sentences?** The period is part of a word, as it is in "scan1.PDF". The same goes for "NO.Please", and for a script without capitals, such as Korean. So a missing space there hides a word and the end of a sentence. Ending the sentence would instead split file names and addresses.
+- **Should the `>` of quoted mail be skipped?** It's a token, like any symbol. So a phrase is missed if it wraps in a quoted reply, and a line with only `>` or `=====` doesn't end a sentence. Skipping it would keep a rule from looking for it.
+- **Are full-width letters and signs the same as ASCII ones?** No. "ＰＣ" isn't "PC", "５０％" loses its ％, and "３．５０" is two sentences. Folding them would suit Japanese and Chinese text.
+- **Should `Document` be told the language?** It isn't. So "Mr." ends a sentence, while Greek's `;`, Tibetan's `།` and a Thai space don't, and Turkish "İADE" isn't "iade". A caller can use `parse_with` instead.
+- **Should a rule's matches be capped?** They aren't, so a document that repeats a word which many rules share can take gigabytes (README.md has figures). A cap would bound the report, but leave positions out of it. For now the caller has to limit a document's size.
 
 ## Rules that always hold
 1. The index never changes the answer that checking every rule would give.
@@ -23,7 +28,7 @@ SPEC.md is silent on these. Each says what was decided.
 - Of two nearby words that are equally near, the one before the match is reported, and then the shorter phrase. If several `unless` parts apply, the first one that's written is reported.
 - A rule's negated matches are left out if the same part of it has another match that stands. A negated rule is only reported if its category has no other evidence, and a negated veto never is.
 - A vetoed near miss is reported for the category whose own rule matched, with the nearest category's vetoes first.
-- Tags and near misses are in the order that their categories were declared, and evidence in the order of the rules.
+- Tags and near misses are in the order that their categories were declared, and evidence in the order of the rules. A rule's matches are listed for each part of its `and` in turn, so a place that meets two parts is there twice.
 - A phrase is refused if it has no words or a sentence ends inside it. It can't contain a double quote or a line break. A line of a rule file ends at LF, CR LF or CR.
 - A weight is from 1 to 4,294,967,295, a distance is at least 1, and a priority may be negative.
 - Names of lists and categories are made of letters, digits, `_` and `-`, and their case counts.

@@ -78,13 +78,15 @@ Exclusive groups may overlap, and may cross branches. A file is refused if they'
 | `tagger.categories()` | Lists every category's path. |
 | `report.tags` | Each assigned `category`, with its `weight` and `evidence`. `report.categories()` and `report.has(path)` are shortcuts. |
 | `report.near_misses` | Each `category` that nearly was, with its `evidence` and a `reason`: `vetoed` with the vetoes' own evidence, `negated`, `outranked` with the winner, or `parent_lost`. |
-| `Document(text)` | Splits text into `sentences`. `quote(span)` and `byte_range(span)` find a span in the text again. |
+| `Document(text)` | Splits text into `sentences`. `quote(span)` and `byte_range(span)` find a span in the text again, and panic if the document has no such span. |
 
 A piece of `Evidence` has a rule's `category`, its `line` in the rule file, and its `matches`. A `Match` has a `span`, the `nearby` spans that met its `within`s, and the span that it was `negated_by`, if any. A `Span` is the tokens `start..end` of one `sentence`, all counted from 0.
 
-`Document` keeps words and symbols, and drops punctuation. It ends a sentence at an ellipsis, at any mark that Unicode lists as ending one, such as a period or a question mark, or at a blank line, but not at a single line break. It doesn't know abbreviations, so "Mr." ends a sentence, but "example.com" and "3.50" are one word each. In Chinese, Japanese, Thai, Lao, Khmer and Burmese, which have no spaces, each character is a token. If that doesn't suit your text, use `parse_with` and pass your own tokens.
+`Document` keeps words and symbols, and drops punctuation. It ends a sentence at an ellipsis, at any mark that Unicode lists as ending one, such as a period or a question mark, or at a blank line, but not at a single line break. It doesn't know abbreviations, so "Mr." ends a sentence, but "example.com" and "3.50" are one word each. So is "123.Please", where a space is missing. In Chinese, Japanese, Thai, Lao, Khmer and Burmese, which have no spaces, each character is a token. If that doesn't suit your text, use `parse_with` and pass your own tokens.
 
-With 50,000 rules, parsing takes about 0.3 s, and a ticket of 100 words about 20 µs. A sentence of a million words takes about 0.5 s. A report lists every match of every rule that matched, so limit the size of documents that strangers send.
+With 50,000 rules, parsing takes about 0.3 s, and a ticket of 100 words about 20 µs. A sentence of a million words takes about 0.5 s.
+
+**Limit the size of documents that strangers send.** At worst, time and memory grow with the document's size times the number of rules or lists that share a word, even if the report is empty. With the same `veto` in each of 2,000 categories, an 80 KB document that repeats its word takes 3 GB. One `veto` above them all takes half that, if each is a near miss with its own copy of the matches.
 
 ## What's proved
 These are proved of the `Report` that `tagger.tag` returns, for any rules and any sentences. The claims are on `Tagger.tag`, in the terms of src/meaning.stet and src/report_spec.stet.
@@ -94,7 +96,7 @@ These are proved of the `Report` that `tagger.tag` returns, for any rules and an
 - **A veto always blocks.** Nothing at or below it is assigned, and the rules there add no weight above it.
 - **A tag has its true weight and evidence.** There's one piece for each rule that counts, in order, with that rule's category and line.
 - **Positions are real.** A match's span holds one of its rule's phrases. It has a `nearby` span for each `within`, in order. Those and any `negated_by` span hold the words that the rule asks for there, are in reach and on the right side, and are the nearest that are. No match that stands is left out.
-- **Nothing reaches across a sentence boundary.** A phrase is found exactly where its tokens are in a row in one sentence, and the nearby and negating words of a match are in that sentence.
+- **Phrases and nearness never reach across a sentence boundary.** A phrase is found exactly where its tokens are in a row in one sentence, and the nearby and negating words of a match are in that sentence.
 - **A negated match never counts,** as evidence or as a veto.
 - **Near misses are true, and none is left out.** Every unassigned category that has a rule which counts, is blocked or is negated is one, with the true reason and evidence. A vetoed one has every veto that matched on it or above it.
 - **Both lists are in the order of declaration,** and no category is listed twice.
@@ -111,7 +113,7 @@ The proofs rely on holding a parent's contest before its child's, and rivals' to
 ## What's only tested
 - **Reading a rule file,** which includes what each phrase, list and `exclusive` stands for, and which files are refused.
 - **Splitting text** into sentences and tokens, and ignoring case, apostrophes and how an accent is encoded.
-- **Details of a report:** which of two equally near words is given, which of several `unless` parts or winning rivals is named, that a rule's matches and a category's vetoes come in order and once each, and which negated matches are shown. So are `report.has`, `report.categories` and `quote`.
-- **Speed,** by test/scale.stet, which prints its times and checks the answers.
+- **Details of a report:** which of two equally near words is given, which of several `unless` parts or winning rivals is named, that a category's vetoes and the matches of each part of an `and` come in order and once each, and which negated matches are shown. So are `report.has`, `report.categories` and `quote`.
+- **Speed,** by test/scale.stet, which checks the answers to large inputs, and fails if one takes over 20 s. Memory isn't tested.
 
-tests/agreement.tests compares whole reports on random rule files with a plain tagger that checks every rule at every position. It does so on ready-made tokens, and on ordinary text in varied case and punctuation, where each reported span also has to be the bytes that its words were typed at. tests/any_text.tests checks on arbitrary text that a phrase matches a document made of it, and that a sentence ends whatever is on either side.
+tests/agreement.tests compares whole reports on random rule files with a plain tagger that checks every rule at every position. It does so on ready-made tokens, and on ordinary text in varied case and punctuation, where each reported span also has to be the bytes that its words were typed at. tests/any_text.tests checks on arbitrary text that a phrase matches a document made of it, that one apostrophe can stand for another, and that a sentence ends whatever is on either side. src/tokens.tests goes through Unicode's punctuation, cased letters and scripts without spaces.
