@@ -1,0 +1,40 @@
+// Tags a mail that repeats one word, by rules that all share that word, and checks how much memory
+// the process took.
+
+import tagrules { Document, Report, Tagger }
+import unix
+
+const category_count = 200
+const limit_in_mb = 200
+
+data Wrong { what: Text }
+data TooLarge { what: Text }
+data Unmeasured {}
+
+// The peak covers all the steps so far, so the first one to fail is at fault.
+fn check(what: Str, is_right: Bool) {
+  :ok(_, _, peak) = Process.resource_usage() else fail Unmeasured {}
+  Console.print("{what}: {peak / 1_000_000} MB")
+  if peak >= limit_in_mb * 1_000_000 { fail TooLarge { what } }
+  if not is_right { fail Wrong { what } }
+}
+
+// Repeats a text for each number below `count`, with that number for its N.
+fn numbered(text: Str, count: Size = category_count) -> Text {
+  List.filled_by(count, n => text.replace("N", "{n}")).join(" ")
+}
+
+fn tag(rules: Str, mail: Str) -> Report { Tagger.parse(rules).tag(Document(mail).sentences) }
+
+fn main() {
+  flood = "unsubscribe ".repeat(80_000)
+  nothing = Report { tags: [], near_misses: [] }
+  vetoes = numbered(`category cN { match "wN" veto "unsubscribe" }`)
+  check("a veto that every category has", tag(vetoes, flood) == nothing)
+
+  report = tag(vetoes, flood + numbered("wN", 20))
+  check("that veto on 20 near misses", report.tags.is_empty() and report.near_misses.size == 20)
+
+  log = numbered("12:00:07 INFO test N passed\n", 15_000)
+  check("a pasted log", tag(vetoes.replace("unsubscribe", "test"), log) == nothing)
+}
