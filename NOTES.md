@@ -14,7 +14,6 @@ SPEC.md is silent on these. Each says what was decided.
 - **Should the `>` of quoted mail be skipped?** It's a token, like any symbol. So a phrase is missed if it wraps in a quoted reply, and a line with only `>` or `=====` doesn't end a sentence. Skipping it would keep a rule from looking for it.
 - **Are full-width letters and signs the same as ASCII ones?** No. "ＰＣ" isn't "PC", "５０％" loses its ％, and "３．５０" is two sentences. Folding them would suit Japanese and Chinese text.
 - **Should `Document` be told the language?** It isn't. So "Mr." ends a sentence, while Greek's `;`, Tibetan's `།` and a Thai space don't, and Turkish "İADE" isn't "iade". A caller can use `parse_with` instead.
-- **Should a rule's matches be capped?** They aren't, so a document that repeats a word which many rules share can take gigabytes (README.md has figures). A cap would bound the report, but leave positions out of it. For now the caller has to limit a document's size.
 
 ## Rules that always hold
 1. The index never changes the answer that checking every rule would give.
@@ -23,12 +22,15 @@ SPEC.md is silent on these. Each says what was decided.
 4. A match with a negating word in reach never counts.
 5. A vetoed category is never assigned, and nor is anything below it.
 6. Every assigned category comes with its parent, and with positions where its words really are.
+7. The cap only changes which positions are listed. Tags, weights, near misses, reasons, counts and the rules shown as evidence are the same under every cap, and with none.
+8. The matches listed for a part of a rule are the first of those that it would list with no cap, and as many as the cap allows.
+9. Under a cap, memory doesn't grow with a document's size times the number of rules that share a word.
 
 ## Other rules
 - Of two nearby words that are equally near, the one before the match is reported, and then the shorter phrase. If several `unless` parts apply, the first one that's written is reported.
 - A rule's negated matches are left out if the same part of it has another match that stands. A negated rule is only reported if its category has no other evidence, and a negated veto never is.
 - A vetoed near miss is reported for the category whose own rule matched, with the nearest category's vetoes first.
-- Tags and near misses are in the order that their categories were declared, and evidence in the order of the rules. A rule's matches are listed for each part of its `and` in turn, so a place that meets two parts is there twice.
+- Tags and near misses are in the order that their categories were declared, and evidence in the order of the rules. A rule's matches are listed for each part of its `and` in turn, so a place that meets two parts is there twice, and counts twice.
 - A phrase is refused if it has no words or a sentence ends inside it. It can't contain a double quote or a line break. A line of a rule file ends at LF, CR LF or CR.
 - A weight is from 1 to 4,294,967,295, a distance is at least 1, and a priority may be negative.
 - Names of lists and categories are made of letters, digits, `_` and `-`, and their case counts.

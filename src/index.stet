@@ -1,7 +1,7 @@
 // Files each pattern under terms that it requires, so that a document is only checked against the
 // patterns that it could satisfy.
 
-import ./patterns { Outcome, Pattern }
+import ./patterns { Cap, Outcome, Pattern }
 import ./phrases { Term }
 import ./places { Places }
 
@@ -133,8 +133,8 @@ fn Index.filed_under_any(self, terms: [Term]) -> List<Size> {
 }
 
 // Whether there's a true finding for just the patterns that match or are negated, in order.
-pub spec fn Index.has_findings(self, places: Places, findings: [Finding]) -> Bool {
-  (every finding in findings { @has_finding(places, finding) })
+pub spec fn Index.has_findings(self, places: Places, cap: Cap?, findings: [Finding]) -> Bool {
+  (every finding in findings { @has_finding(places, cap, finding) })
     and (every number, pattern in @patterns {
       if pattern.fits(places) {
         any finding in findings { finding.number == number }
@@ -145,22 +145,24 @@ pub spec fn Index.has_findings(self, places: Places, findings: [Finding]) -> Boo
     }
 }
 
-pub spec fn Index.has_finding(self, places: Places, finding: Finding) -> Bool {
-  finding.number < @patterns.size and @patterns[finding.number].has_outcome(places, finding.outcome)
+pub spec fn Index.has_finding(self, places: Places, cap: Cap?, finding: Finding) -> Bool {
+  finding.number < @patterns.size
+    and @patterns[finding.number].has_outcome(places, cap, finding.outcome)
 }
 
-pub fn Index.check(self, places: Places) -> List<Finding> {
+pub fn Index.check(self, places: Places, cap: Cap?) -> List<Finding> {
   // The index never changes the answer: this is what checking each pattern in turn would give.
   claim every finding in result {
-    finding.number < @patterns.size and @patterns[finding.number].check(places) == finding.outcome
+    finding.number < @patterns.size
+      and @patterns[finding.number].check(places, cap) == finding.outcome
   }
 
   claim every number, pattern in @patterns {
-    if pattern.check(places) is some(outcome) { result.has(Finding { number, outcome }) }
+    if pattern.check(places, cap) is some(outcome) { result.has(Finding { number, outcome }) }
   }
 
   claim every i in 1..result.size { result[i - 1].number < result[i].number }
-  claim @has_findings(places, result)
+  claim @has_findings(places, cap, result)
 
   candidates = @candidates(places)
   prove every number, pattern in @patterns {
@@ -168,6 +170,6 @@ pub fn Index.check(self, places: Places) -> List<Finding> {
   }
 
   candidates.filter_map(number => {
-    Finding { number, outcome: try @patterns[number].check(places) }
+    Finding { number, outcome: try @patterns[number].check(places, cap) }
   })
 }

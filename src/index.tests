@@ -41,6 +41,6 @@ test "a pattern is filed under the terms that the fewest others mention" {
 }
 
 test "a negated near miss is found, and a candidate that doesn't match isn't" {
-  findings = sample().check(places_of("nepxc"))
+  findings = sample().check(places_of("nepxc"), cap: none)
   expect findings.map(finding => (Int(finding.number), finding.outcome.is_negated)) == [(3, true)]
 }

@@ -21,9 +21,12 @@ pub data Match {
   negated_by: Span?,
 }
 
+// The most matches that are listed for one clause. Wherever it's optional, none means no cap.
+pub type Cap = Int where it >= 1
+
 // If a pattern is negated, some clause had nothing but negated matches. Those are the only negated
-// matches that are kept.
-pub data Outcome { is_negated: Bool, matches: List<Match> }
+// matches that are kept. `left_out` counts the matches beyond the cap.
+pub data Outcome { is_negated: Bool, matches: List<Match>, left_out: Size = 0 }
 
 // Whether the span holds one of this neighbor's phrases, within reach of the anchor.
 pub spec fn Neighbor.is_at(self, places: Places, anchor: Span, span: Span) -> Bool {
@@ -70,12 +73,25 @@ pub spec fn Clause.holds(self, places: Places) -> Bool {
   any anchor: Span { @fits(places, anchor) and not @is_negated(places, anchor) }
 }
 
-// Whether `matches` has one for each place where this clause matches and isn't negated.
-pub spec fn Clause.is_all_in(self, places: Places, matches: [Match]) -> Bool {
-  every anchor: Span {
-    if @fits(places, anchor) and not @is_negated(places, anchor) {
-      any found in matches { found.span == anchor and @explains(places, found) }
-    }
+// Whether the clause has a match to report at the anchor. A negated one is only reported if no
+// other stands.
+pub spec fn Clause.reports(self, places: Places, anchor: Span) -> Bool {
+  @fits(places, anchor) and not (@is_negated(places, anchor) and @holds(places))
+}
+
+// The anchors of the matches that are listed if there's no cap, in the document's order.
+pub spec fn Clause.all_anchors(self, places: Places) -> List<Span> {
+  places.in_order().filter(anchor => @reports(places, anchor))
+}
+
+pub spec fn Clause.first_anchors(self, places: Places, cap: Cap?) -> List<Span> {
+  if cap is some(most) { @all_anchors(places).first_items(most) } else { @all_anchors(places) }
+}
+
+// Whether `matches` has each of this clause's that the cap allows.
+pub spec fn Clause.is_listed_in(self, places: Places, cap: Cap?, matches: [Match]) -> Bool {
+  every anchor in @first_anchors(places, cap) {
+    any found in matches { found.span == anchor and @explains(places, found) }
   }
 }
 
@@ -96,41 +112,52 @@ pub spec fn Pattern.fits(self, places: Places) -> Bool {
   }
 }
 
-// Whether these are the matches to report. Each is real, none that stands is left out, and one is
-// negated exactly when the pattern is.
-pub spec fn Pattern.has_matches(self, places: Places, matches: [Match]) -> Bool {
+// Whether these are the matches to report. Each is real, they're just the first that the cap allows
+// of each clause in turn, and one is negated exactly when the pattern is.
+pub spec fn Pattern.has_matches(self, places: Places, cap: Cap?, matches: [Match]) -> Bool {
   not matches.is_empty()
     and (every found in matches {
       any clause in @clauses { clause.explains(places, found) }
     })
-    and (every clause in @clauses { clause.is_all_in(places, matches) })
+    and matches.map(found => found.span)
+      == @clauses.flat_map(clause => clause.first_anchors(places, cap))
+    and (every clause in @clauses { clause.is_listed_in(places, cap, matches) })
     and @holds(places) == every found in matches { found.negated_by is none }
 }
 
-pub spec fn Pattern.has_outcome(self, places: Places, outcome: Outcome) -> Bool {
-  @fits(places) and outcome.is_negated != @holds(places) and @has_matches(places, outcome.matches)
+// How many matches are listed if there's no cap.
+pub spec fn Pattern.count(self, places: Places) -> Int {
+  @clauses.sum(clause => clause.all_anchors(places).size)
+}
+
+pub spec fn Pattern.has_outcome(self, places: Places, cap: Cap?, outcome: Outcome) -> Bool {
+  @fits(places)
+    and outcome.is_negated != @holds(places)
+    and @has_matches(places, cap, outcome.matches)
+    and outcome.matches.size + outcome.left_out == @count(places)
 }
 
 // Returns none if the pattern wouldn't match even without its negators.
-pub fn Pattern.check(self, places: Places) -> Outcome? {
+pub fn Pattern.check(self, places: Places, cap: Cap?) -> Outcome? {
   claim (result is not none) == @fits(places)
   claim if @holds(places) { result is not none }
-  claim if result is some(outcome) { @has_outcome(places, outcome) }
+  claim if result is some(outcome) { @has_outcome(places, cap, outcome) }
 
-  var matches = List<Match>(), is_negated = false
+  var matches = List<Match>(), is_negated = false, left_out: Size = 0
   for at, clause in @clauses {
-    invariant every done in @clauses[..at] { done.is_all_in(places, matches) }
+    invariant every done in @clauses[..at] { done.is_listed_in(places, cap, matches) }
     invariant is_negated == any found in matches { found.negated_by is not none }
 
-    outcome = try clause.check(places)
+    outcome = try clause.check(places, cap)
     is_negated = is_negated or outcome.is_negated
+    left_out += outcome.left_out
     matches.append(take outcome.matches)
   }
 
-  Outcome { is_negated, matches }
+  Outcome { is_negated, matches, left_out }
 }
 
-fn Clause.check(self, places: Places) -> Outcome? {
+fn Clause.check(self, places: Places, cap: Cap?) -> Outcome? {
   claim (result is some(outcome) and not outcome.is_negated) == @holds(places)
   claim if result is some(outcome) {
     not outcome.matches.is_empty() and every found in outcome.matches {
@@ -138,21 +165,34 @@ fn Clause.check(self, places: Places) -> Outcome? {
     }
   }
 
-  claim if result is some(outcome) { @is_all_in(places, outcome.matches) }
+  claim if result is some(outcome) {
+    outcome.matches.map(found => found.span) == @first_anchors(places, cap)
+      and outcome.matches.size + outcome.left_out == @all_anchors(places).size
+  }
+
   claim (result is not none) == any anchor: Span { @fits(places, anchor) }
 
-  var matches = @anchors(places).filter_map(anchor => @match_at(places, anchor))
-  if matches.is_empty() { return none }
+  var standing = Outcome { is_negated: false, matches: [] }
+  var negated = Outcome { is_negated: true, matches: [] }
+  for anchor in @anchors(places) {
+    found = @match_at(places, anchor) else continue
+    if found.negated_by is none { standing.add(found, cap) } else { negated.add(found, cap) }
+  }
 
-  is_negated = matches.all(found => found.negated_by is not none)
-  if not is_negated { matches.retain(found => found.negated_by is none) }
-  Outcome { is_negated, matches }
+  if not standing.matches.is_empty() { return standing }
+  if negated.matches.is_empty() { none } else { negated }
+}
+
+// Every rule's outcome is kept until the report is made, so this is where the cap has to apply.
+fn Outcome.add(edit self, take found: Match, cap: Cap?) {
+  if cap is some(most) and @matches.size >= most { @left_out += 1 } else { @matches.push(found) }
 }
 
 // Returns the places worth trying. Many rules may share a common anchor, so each only tries those
 // that are near its rarest neighbor.
 fn Clause.anchors(self, places: Places) -> List<Span> {
   claim every span in result { places.has_any(@terms, span) }
+  claim result.strictly_sorted((a, b) => a < b)
   claim every span: Span {
     if @fits(places, span) { result.has(span) }
   }
@@ -200,7 +240,10 @@ pub fn Pattern.requirements(self) -> List<List<Term>> {
 
 pub fn Pattern.could_match(self, places: Places) -> Bool {
   claim result == every terms in @requirements() { places.finds_any(terms) }
-  claim if @check(places) is not none { result }
+  claim every cap: Cap? {
+    if @check(places, cap) is not none { result }
+  }
+
   claim if @fits(places) { result }
 
   @clauses.all(clause => {

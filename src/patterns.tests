@@ -18,7 +18,7 @@ fn places_in(text: Str) -> Places {
 }
 
 fn check(clauses: List<Clause>, text: Str) -> Outcome? {
-  Pattern { clauses }.check(places_in(text))
+  Pattern { clauses }.check(places_in(text), cap: none)
 }
 
 // An a with a b within 2 words, unless it's within 2 words after an n.

@@ -31,6 +31,17 @@ pub spec fn Places.has_any(self, terms: [Term], span: Span) -> Bool {
   any term in terms { @has(term, span) }
 }
 
+// The places of every term, in the document's order and with no repeats.
+pub spec fn Places.in_order(self) -> List<Span> {
+  claim every span: Span {
+    result.has(span) == any term: Term { @has(term, span) }
+  }
+
+  claim result.strictly_sorted((a, b) => a < b)
+
+  @of_term.values().flat_map(spans => spans.by_start).sorted().deduped()
+}
+
 pub fn Places.new(occurrences: [Occurrence]) -> Places {
   claim every other: Occurrence { result.has(other.term, other.span) == occurrences.has(other) }
 
@@ -82,6 +93,7 @@ pub fn Places.finds_any(self, terms: [Term]) -> Bool { terms.any(term => @is_fou
 // Returns the places of all these terms, in the document's order and with no repeats.
 pub fn Places.spans_of(self, terms: [Term]) -> List<Span> {
   claim every span: Span { result.has(span) == @has_any(terms, span) }
+  claim result.strictly_sorted((a, b) => a < b)
 
   var spans = List<Span>()
   for at, term in terms {
@@ -102,6 +114,7 @@ pub fn Places.count(self, terms: [Term]) -> Int {
 // Like `spans_of`, but only looks within a distance of the places of `others`.
 pub fn Places.spans_beside(self, terms: [Term], others: [Term], reach: Reach) -> List<Span> {
   claim every span in result { @has_any(terms, span) }
+  claim result.strictly_sorted((a, b) => a < b)
   claim every span: Span {
     every other: Span {
       is_beside = @has_any(others, other) and reach.covers(span, other)

@@ -42,7 +42,11 @@ Reason is Shown {
 }
 
 // One rule and its matches. `line` is where the rule starts in the rule file, counted from 1.
-pub data Evidence { category: Text, line: Int, matches: List<Match> }
+// `left_out` is how many more matches there would be with no cap.
+pub data Evidence { category: Text, line: Int, matches: List<Match>, left_out: Size = 0 }
+
+// Returns how many matches this would list with no cap.
+pub fn Evidence.count(self) -> Int { @matches.size + @left_out }
 
 // Returns the paths of the assigned categories.
 pub fn Report.categories(self) -> List<Text> { @tags.map(tag => tag.category) }
@@ -182,7 +186,7 @@ fn evidence_of(book: Rulebook, findings: [Finding]) -> List<Evidence> {
   claim result.size == findings.size
   claim every places: Places {
     every at, finding in findings {
-      if book.index.has_finding(places, finding) {
+      if book.index.has_finding(places, book.cap, finding) {
         is_true_evidence(book, places, result[at], finding.number)
       }
     }
@@ -194,6 +198,7 @@ fn evidence_of(book: Rulebook, findings: [Finding]) -> List<Evidence> {
       category: book.path(rule.category),
       line: rule.line,
       matches: finding.outcome.matches,
+      left_out: finding.outcome.left_out,
     }
   })
 }

@@ -151,7 +151,8 @@ pub spec fn is_evidence_for(
     and every at, piece in evidence { is_true_evidence(book, places, piece, numbers[at]) }
 }
 
-// Whether it has the category, the line and the true matches of the rule with this number.
+// Whether it has the category, the line, and the true matches and count of the rule with this
+// number.
 pub spec fn is_true_evidence(
   book: Rulebook,
   places: Places,
@@ -161,5 +162,6 @@ pub spec fn is_true_evidence(
   book.rules.get(number) is some(rule)
     and is_named(book, rule.category, evidence.category)
     and evidence.line == rule.line
-    and book.index.patterns[number].has_matches(places, evidence.matches)
+    and book.index.patterns[number].has_matches(places, book.cap, evidence.matches)
+    and evidence.matches.size + evidence.left_out == book.index.patterns[number].count(places)
 }

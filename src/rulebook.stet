@@ -11,14 +11,19 @@ import ./contests { Contests }
 import ./hierarchy { Category, CategoryId, Hierarchy }
 import ./index { Index }
 import ./pattern_parser { read_pattern }
-import ./patterns { Pattern }
+import ./patterns { Cap, Pattern }
 import ./phrases { PhraseTable }
 import ./syntax { eat_keyword }
 import ./vocabulary { Vocabulary }
 
 // Each rule's pattern has the same position in the index.
-pub data Rulebook { table: PhraseTable, rules: List<Rule>, index: Index, contests: Contests }
-  where rules.size == index.patterns.size
+pub data Rulebook {
+  table: PhraseTable,
+  rules: List<Rule>,
+  index: Index,
+  contests: Contests,
+  cap: Cap? = 100,
+} where rules.size == index.patterns.size
 
 pub data Rule { category: CategoryId, line: Int, effect: Effect }
 

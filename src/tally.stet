@@ -27,7 +27,7 @@ pub spec fn is_filed_by(
     findings = filed.get(id) else []
     filed.has(id) == not findings.is_empty()
       and findings.map(finding => Int(finding.number)) == rules_with(book, places, role, id)
-      and every finding in findings { book.index.has_finding(places, finding) }
+      and every finding in findings { book.index.has_finding(places, book.cap, finding) }
   }
 }
 
@@ -46,7 +46,7 @@ pub spec fn Tally.is_right(self, book: Rulebook, places: Places) -> Bool {
 pub fn Tally.new(book: Rulebook, places: Places) -> Tally {
   claim result.is_right(book, places)
 
-  findings = book.index.check(places)
+  findings = book.index.check(places, book.cap)
 
   // The vetoes come first, since they decide which evidence counts.
   vetoes = file_by(book, places, findings, :veto, Set())
@@ -77,7 +77,7 @@ fn file_by(
   role: Role,
   vetoed: Set<CategoryId>,
 ) -> FindingsByCategory {
-  proved require book.index.has_findings(places, findings)
+  proved require book.index.has_findings(places, book.cap, findings)
   proved require role == :veto or are_vetoed(book, places, vetoed)
   claim is_filed_by(book, places, result, role)
 
@@ -109,7 +109,7 @@ fn categories_of(
   role: Role,
   vetoed: Set<CategoryId>,
 ) -> List<CategoryId> {
-  proved require book.index.has_finding(places, finding)
+  proved require book.index.has_finding(places, book.cap, finding)
   proved require role == :veto or are_vetoed(book, places, vetoed)
   claim every id: CategoryId {
     result.count_of(id) == if has_role(book, places, finding.number, role, id) { 1 } else { 0 }
@@ -152,7 +152,7 @@ fn weigh(
   findings: [Finding],
   vetoed: Set<CategoryId>,
 ) -> Map<CategoryId, Int> {
-  proved require book.index.has_findings(places, findings)
+  proved require book.index.has_findings(places, book.cap, findings)
   proved require are_vetoed(book, places, vetoed)
   claim every id: CategoryId {
     result.has(id) == not rules_with(book, places, :counted, id).is_empty()
@@ -209,7 +209,7 @@ proof fn no_rule_is_missed(
   id: CategoryId,
   findings: [Finding],
 ) {
-  require book.index.has_findings(places, findings)
+  require book.index.has_findings(places, book.cap, findings)
   claim those_with(book, places, role, id, findings).map(finding => Int(finding.number))
     == rules_with(book, places, role, id)
 

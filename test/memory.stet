@@ -1,7 +1,7 @@
 // Tags a mail that repeats one word, by rules that all share that word, and checks how much memory
 // the process took.
 
-import tagrules { Document, Report, Tagger }
+import tagrules { Document, Evidence, NearMiss, Report, Span, Tagger }
 import unix
 
 const category_count = 200
@@ -26,6 +26,25 @@ fn numbered(text: Str, count: Size = category_count) -> Text {
 
 fn tag(rules: Str, mail: Str) -> Report { Tagger.parse(rules).tag(Document(mail).sentences) }
 
+// Whether there's one piece of evidence, with this count, and it lists just these tokens.
+fn lists(evidence: [Evidence], sentence: Size, first: Size, listed: Size, count: Int) -> Bool {
+  spans = List.filled_by(listed, n => Span { sentence, start: first + n, end: first + n + 1 })
+  evidence is [piece] and piece.count() == count and piece.matches.map(found => found.span) == spans
+}
+
+fn are_vetoed(misses: [NearMiss]) -> Bool {
+  for n, miss in misses {
+    :vetoed(vetoes) = miss.reason else return false
+    is_right = miss.category == "c{n}"
+      and lists(vetoes, sentence: 0, first: 0, listed: 100, count: 80_000)
+      and lists(miss.evidence, sentence: 0, first: 80_000 + n, listed: 1, count: 1)
+
+    if not is_right { return false }
+  }
+
+  misses.size == 20
+}
+
 fn main() {
   flood = "unsubscribe ".repeat(80_000)
   nothing = Report { tags: [], near_misses: [] }
@@ -33,7 +52,7 @@ fn main() {
   check("a veto that every category has", tag(vetoes, flood) == nothing)
 
   report = tag(vetoes, flood + numbered("wN", 20))
-  check("that veto on 20 near misses", report.tags.is_empty() and report.near_misses.size == 20)
+  check("that veto on 20 near misses", report.tags.is_empty() and are_vetoed(report.near_misses))
 
   log = numbered("12:00:07 INFO test N passed\n", 15_000)
   check("a pasted log", tag(vetoes.replace("unsubscribe", "test"), log) == nothing)
