@@ -23,6 +23,7 @@ import ./src/tokens
 pub type Document = tokens.Document
 pub type Span = spans.Span
 pub type Match = patterns.Match
+pub type Cap = patterns.Cap
 pub type Evidence = report.Evidence
 pub type Tag = report.Tag
 pub type NearMiss = report.NearMiss
@@ -45,6 +46,14 @@ pub fn Tagger.parse_with(rules: Str, take split: fn(Str) -> List<List<Text>>) ->
   Tagger { book: rulebook.parse(rules, split) }
 }
 
+// Returns a tagger that lists at most `cap` matches for each part of a rule, in place of 100. With
+// none it lists them all, and a document's memory is then multiplied by the rules that match it.
+pub fn Tagger.with_cap(take self, cap: Cap?) -> Tagger {
+  claim identical(result.book, Rulebook { ..old @book, cap })
+
+  Tagger { book: Rulebook { ..@book, cap } }
+}
+
 // Returns the path of every category, in the order they were declared.
 pub fn Tagger.categories(self) -> List<Text> {
   @book.contests.hierarchy.categories.map(category => category.path)
@@ -57,7 +66,7 @@ pub fn Tagger.tag(self, sentences: [List<Text>]) -> Report {
 
   // A category is assigned exactly when a rule counts for it, its parent is assigned, and no
   // assigned rival outranks it. Each tag has its true weight, and the true matches of each rule
-  // that counts.
+  // that counts: the first that the cap allows, and the count of them all.
   claim has_right_tags(book, places, result)
 
   // A vetoed category is never assigned, and nor is anything below it.

@@ -62,11 +62,11 @@ fn main() {
   start = Clock.monotonic()
   far = Tagger.parse(`category a { match "a" within 9999999 of "b" unless within 1 after "not" }`)
   sentence = Document("a b not a ".repeat(250_000))
-  evidence = far.tag(sentence.sentences).tags[0].evidence[0]
-  check("one sentence of a million words", evidence.count() == 250_000, start)
+  matches = far.with_cap(none).tag(sentence.sentences).tags[0].evidence[0].matches
+  check("one sentence of a million words", matches.size == 250_000, start)
 
   start = Clock.monotonic()
-  long = Tagger.parse("category a \{ match \"{"ha ".repeat(2_000)}\" }")
-  laughs = long.tag(Document("ha ".repeat(4_000)).sentences).tags[0].evidence[0]
-  check("a phrase of one word 2,000 times", laughs.count() == 2_001, start)
+  long = Tagger.parse("category a \{ match \"{"ha ".repeat(2_000)}\" }").with_cap(none)
+  laughs = long.tag(Document("ha ".repeat(4_000)).sentences).tags[0].evidence[0].matches
+  check("a phrase of one word 2,000 times", laughs.size == 2_001, start)
 }

@@ -2,7 +2,7 @@
 // that phrases overlap and rules compete.
 
 import random { Rng }
-import tagrules { Document, Report, Span, Tagger }
+import tagrules { Document, Evidence, Report, Span, Tagger }
 import ./plain { Category, Clause, Near, Rule, Rules }
 import ./typist
 
@@ -126,7 +126,16 @@ fn Author.saved(self, seed: u64) -> Text {
 fn Author.tag_tokens(edit self, tagger: Tagger, count: Int) -> Report {
   sentences = List.filled_by(count, _ => @some_words(@rng.below(9)))
   report = tagger.tag(sentences)
-  expect report == plain.tag(@rules, sentences)
+  expect report == plain.tag(@rules, sentences, cap: 100)
+
+  uncapped = tagger.with_cap(none).tag(sentences)
+  expect uncapped == plain.tag(@rules, sentences, cap: none)
+  for cap in 1..=3 {
+    capped = tagger.with_cap(cap).tag(sentences)
+    expect capped == plain.tag(@rules, sentences, cap)
+    expect without_positions(capped) == without_positions(uncapped)
+  }
+
   report
 }
 
@@ -136,7 +145,7 @@ fn Author.tag_text(edit self, tagger: Tagger, count: Int) -> Report {
   typed = typist.document(edit @rng, sentences)
   document = Document(typed.text)
   report = tagger.tag(document.sentences)
-  expect report == plain.tag(@rules, sentences)
+  expect report == plain.tag(@rules, sentences, cap: 100)
 
   for span in spans_in(report) {
     ranges = typed.ranges[span.sentence]
@@ -146,6 +155,23 @@ fn Author.tag_text(edit self, tagger: Tagger, count: Int) -> Report {
   }
 
   report
+}
+
+// Returns all that a cap mustn't change.
+fn without_positions(take report: Report) -> Report {
+  for edit tag in report.tags { keep_only_counts(edit tag.evidence) }
+  for edit miss in report.near_misses {
+    keep_only_counts(edit miss.evidence)
+    if edit miss.reason is :vetoed(vetoes) { keep_only_counts(edit vetoes) }
+  }
+
+  report
+}
+
+fn keep_only_counts(edit evidence: List<Evidence>) {
+  for edit piece in evidence {
+    piece = Evidence { ..piece, matches: [], left_out: piece.count() }
+  }
 }
 
 fn spans_in(report: Report) -> List<Span> {

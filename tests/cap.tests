@@ -1,6 +1,6 @@
 // What a piece of evidence lists when its rule matches more often than the cap.
 
-import tagrules { Document, Evidence, Match, Report, Span, Tagger }
+import tagrules { Cap, Document, Evidence, Match, Report, Span, Tagger }
 
 const just_x = `category a { match "x" }`
 const refund = `category a { match "refund" unless within 1 after "no" }`
@@ -22,6 +22,16 @@ fn listed(report: Report) -> (List<Span>, Int) {
 test "the first 100 matches are listed, and all are counted" {
   count = each(100, 101)
   expect listed(tag(just_x, "x ".repeat(count))) == (first_tokens(100), count)
+}
+
+test "a caller can choose another cap, or none" {
+  tagger = Tagger.parse(just_x)
+  sentences = Document("x ".repeat(101)).sentences
+  expect listed(tagger.with_cap(none).tag(sentences)) == (first_tokens(101), 101)
+  expect listed(tagger.with_cap(1).tag(sentences)) == (first_tokens(1), 101)
+  expect listed(tagger.with_cap(Int.max_value()).tag(sentences)) == (first_tokens(101), 101)
+  expect listed(tagger.tag(sentences)) == (first_tokens(100), 101)
+  expect Cap.of(each(0, -1)) is none
 }
 
 test "a negated near miss is capped too" {

@@ -7,8 +7,8 @@ import tasks
 const category_count = 100
 const repeat_count = 4_000
 
-// This is too little to keep a span for each category at each of the document's words.
-const memory_limit = 8_000_000
+// With a cap of 2, this is too little to keep 8 bytes for each category at each place of a word.
+const memory_limit = 3_000_000
 
 // N stands for a category's number, so "wN" is a word of its own. All the categories share A and B.
 const rules = [
@@ -36,7 +36,7 @@ test "memory doesn't grow with a document's size times what shares a word" (seed
   var rng = random.new(seed)
   rule =
     pick(edit rng, rules).replace("A", pick(edit rng, terms)).replace("B", pick(edit rng, terms))
-  tagger = Tagger.parse(numbered("category cN \{ {rule} }"))
+  tagger = Tagger.parse(numbered("category cN \{ {rule} }")).with_cap(2)
   flood = pick(edit rng, ["a b ", "a b. ", "a a "]).repeat(repeat_count)
   document = Document(flood + numbered("wN"))
 

@@ -53,14 +53,17 @@ data Hit { rule: Rule, evidence: Evidence }
 // The rules that matched, by kind.
 data Hits { supports: List<Hit> = [], vetoes: List<Hit> = [], negated: List<Hit> = [] }
 
-fn check_every_rule(rules: Rules, document: [List<Text>]) -> Hits {
+fn check_every_rule(rules: Rules, document: [List<Text>], cap: Int?) -> Hits {
   var hits = Hits {}
   for rule in rules.rules {
     by_clause = rule.clauses.map(clause => matches(clause, document))
     if by_clause.any(found => found.is_empty()) { continue }
 
     all = by_clause.flat_map(found => found)
-    hit = Hit { rule, evidence: Evidence { category: rule.path, line: rule.line, matches: all } }
+    listed = by_clause.flat_map(found => copy found.first_items(cap else found.size))
+    left_out = all.size - listed.size
+    evidence = Evidence { category: rule.path, line: rule.line, matches: listed, left_out }
+    hit = Hit { rule, evidence }
     match (rule.weight, all.any(found => found.negated_by is not none)) {
       (some(_), false) => hits.supports.push(hit)
       (some(_), true) => hits.negated.push(hit)
@@ -108,8 +111,8 @@ fn is_assigned(rules: Rules, hits: Hits, path: Text) -> Bool {
 
 fn evidence_in(hits: [Hit]) -> List<Evidence> { hits.map(hit => hit.evidence) }
 
-pub fn tag(rules: Rules, document: [List<Text>]) -> Report {
-  hits = check_every_rule(rules, document)
+pub fn tag(rules: Rules, document: [List<Text>], cap: Int?) -> Report {
+  hits = check_every_rule(rules, document, cap)
   var tags = List<Tag>(), near_misses = List<NearMiss>()
   for category in rules.categories.map(each_one => each_one.path) {
     counted = evidence_in(hits.counted_for(category))
