@@ -1,7 +1,7 @@
-// Tags a mail that repeats one word, by rules that all share that word, and checks how much memory
-// the process took.
+// Tags a mail that repeats one word, by rules or lists that all share that word, and checks how
+// much memory the process took.
 
-import tagrules { Document, Evidence, NearMiss, Report, Span, Tagger }
+import tagrules { Document, Evidence, NearMiss, Report, Span, Tag, Tagger }
 import unix
 
 const category_count = 200
@@ -45,6 +45,18 @@ fn are_vetoed(misses: [NearMiss]) -> Bool {
   misses.size == 20
 }
 
+fn are_all_assigned(tags: [Tag]) -> Bool {
+  for n, tag in tags {
+    is_right = tag.category == "c{n}"
+      and tag.weight == 1
+      and lists(tag.evidence, sentence: 1, first: n, listed: 1, count: 1)
+
+    if not is_right { return false }
+  }
+
+  tags.size == category_count
+}
+
 fn main() {
   flood = "unsubscribe ".repeat(80_000)
   nothing = Report { tags: [], near_misses: [] }
@@ -56,4 +68,11 @@ fn main() {
 
   log = numbered("12:00:07 INFO test N passed\n", 15_000)
   check("a pasted log", tag(vetoes.replace("unsubscribe", "test"), log) == nothing)
+
+  shared_lists = numbered(`list lN = "unsubscribe", "wN"`)
+  negators = shared_lists + numbered(`category cN { match "vN" unless within 3 after lN }`)
+  check("a word that every list has", tag(negators, flood) == nothing)
+
+  assigned = tag(negators, "{flood}. {numbered("vN")}")
+  check("those lists in 200 tags", are_all_assigned(assigned.tags) and assigned.near_misses == [])
 }
