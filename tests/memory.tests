@@ -1,4 +1,4 @@
-// Checks that a long document is paid for once, and not again for each rule that shares its words.
+// Checks that a long document isn't paid for again by each rule or list that shares its words.
 
 import random { Rng }
 import tagrules { Document, Tagger }
@@ -23,7 +23,8 @@ const rules = [
   `match "wN" veto A unless within 2 of B`,
 ]
 
-const terms = [`"a"`, `"b"`, `"a b"`, `("a" or "b")`, `("wN" or "a")`]
+const lists = [`"a"`, `"a", "wN"`, `"a b", "b", "wN"`, `common`, `common, "wN"`]
+const terms = [`"a"`, `"b"`, `"a b"`, `("a" or "b")`, `("wN" or "a")`, `lN`, `(lN or common)`]
 
 fn pick(edit rng: Rng, choices: [Str]) -> Text { choices[rng.below(choices.size)] }
 
@@ -36,14 +37,21 @@ test "memory doesn't grow with a document's size times what shares a word" (seed
   var rng = random.new(seed)
   rule =
     pick(edit rng, rules).replace("A", pick(edit rng, terms)).replace("B", pick(edit rng, terms))
-  tagger = Tagger.parse(numbered("category cN \{ {rule} }")).with_cap(2)
+  var file = `list common = "a", "b" ` + numbered("list lN = {pick(edit rng, lists)} ")
+  file.add(numbered("category cN \{ {rule} }"))
+
+  // One rule can name a word many times too, by a choice of all the lists.
+  choice = "({numbered("lN or")} common)"
+  file.add(" category last \{ match {choice} {pick(edit rng, ["", `within 9999 of "w0"`])} }")
+
+  tagger = Tagger.parse(file).with_cap(2)
   flood = pick(edit rng, ["a b ", "a b. ", "a a "]).repeat(repeat_count)
   document = Document(flood + numbered("wN"))
 
   // The test fails if this goes over its limit.
   mentioned = tasks.isolated(limits: tasks.Limits { memory: memory_limit }, () => {
     report = tagger.tag(document.sentences)
-    report.tags.size + report.near_misses.size
+    report.tags.count(tag => tag.category != "last") + report.near_misses.size
   })
 
   expect mentioned == 0 or mentioned == category_count
