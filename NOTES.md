@@ -24,7 +24,7 @@ SPEC.md is silent on these. Each says what was decided.
 6. Every assigned category comes with its parent, and with positions where its words really are.
 7. The cap only changes which positions are listed. Tags, weights, near misses, reasons, counts and the rules shown as evidence are the same under every cap, and with none.
 8. The matches listed for a part of a rule are the first of those that it would list with no cap, and as many as the cap allows.
-9. Under a cap, memory doesn't grow with a document's size times the number of rules that share a word.
+9. Under a cap, memory doesn't grow with a document's size times the number of rules or lists that share a word.
 
 ## Other rules
 - Of two nearby words that are equally near, the one before the match is reported, and then the shorter phrase. If several `unless` parts apply, the first one that's written is reported.

@@ -1,5 +1,5 @@
 import ./patterns { Clause, Neighbor }
-import ./phrases { Occurrence }
+import ./phrases { FoundPhrase }
 import ./spans { Reach, Span }
 
 // In these tests each letter is a word and a term.
@@ -8,7 +8,7 @@ fn terms(letters: Str) -> List<Term> { letters.bytes.map(letter => Term { number
 fn places_of(letters: Str) -> Places {
   all = terms(letters)
   Places.new(List.filled_by(all.size, start => {
-    Occurrence { term: all[start], span: Span { sentence: 0, start, end: start + 1 } }
+    FoundPhrase { terms: [all[start]], spans: [Span { sentence: 0, start, end: start + 1 }] }
   }))
 }
 

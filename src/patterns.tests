@@ -1,5 +1,5 @@
 import random
-import ./phrases { Occurrence }
+import ./phrases { FoundPhrase }
 
 // In these tests each letter is a word and a term, and a period ends a sentence.
 fn terms(letters: Str) -> List<Term> { letters.bytes.map(letter => Term { number: letter }) }
@@ -7,14 +7,14 @@ fn terms(letters: Str) -> List<Term> { letters.bytes.map(letter => Term { number
 fn at(start: Size, sentence: Size = 0) -> Span { Span { sentence, start, end: start + 1 } }
 
 fn places_in(text: Str) -> Places {
-  var occurrences = List<Occurrence>()
+  var phrases = List<FoundPhrase>()
   for sentence, letters in text.split('.').list() {
     for start, term in terms(letters) {
-      occurrences.push(Occurrence { term, span: at(start, sentence) })
+      phrases.push(FoundPhrase { terms: [term], spans: [at(start, sentence)] })
     }
   }
 
-  Places.new(occurrences)
+  Places.new(phrases)
 }
 
 fn check(clauses: List<Clause>, text: Str) -> Outcome? {

@@ -5,7 +5,12 @@ import ./spans { Span }
 // Stands for a phrase or a synonym list that rules refer to.
 pub data Term { number: Size }
 
-pub data Occurrence { term: Term, span: Span }
+// Every place of one phrase in a document, and the terms that it belongs to.
+pub data FoundPhrase { terms: List<Term>, spans: List<Span> } where not spans.is_empty()
+
+pub spec fn is_among(phrases: [FoundPhrase], term: Term, span: Span) -> Bool {
+  any phrase in phrases { phrase.terms.has(term) and phrase.spans.has(span) }
+}
 
 type NodeId = Size
 
@@ -95,14 +100,18 @@ fn PhraseTable.child(edit self, parent: NodeId, phrase: [Text], at: Size) -> Nod
   child
 }
 
-// Returns every occurrence of every term, including those that overlap.
-pub fn PhraseTable.find(self, sentences: [List<Text>]) -> List<Occurrence> {
-  claim every found in result { @occurs(sentences, found.term, found.span) }
-  claim every other: Occurrence {
-    if @occurs(sentences, other.term, other.span) { result.has(other) }
+// The spans that were found so far, by the node that stands for their words.
+type SpansByNode = Map<NodeId, List<Span>>
+
+// Returns each phrase that's in the document, with all of its places, including those that overlap.
+pub fn PhraseTable.find(self, sentences: [List<Text>]) -> List<FoundPhrase> {
+  claim every term: Term {
+    every span: Span {
+      is_among(result, term, span) == @occurs(sentences, term, span)
+    }
   }
 
-  var found = List<Occurrence>()
+  var found = SpansByNode()
   for sentence, words in sentences {
     for start in 0..words.size {
       var node = root
@@ -117,35 +126,40 @@ pub fn PhraseTable.find(self, sentences: [List<Text>]) -> List<Occurrence> {
           break
         }
 
-        terms = @nodes[node].terms
-        span = Span { sentence, start, end: last + 1 }
-        spec earlier = found
-        for at, term in terms {
-          invariant every each in found { @occurs(sentences, each.term, each.span) }
-          invariant every each in earlier { found.has(each) }
-          invariant every done in terms[..at] { found.has(Occurrence { term: done, span }) }
-
-          found.push(Occurrence { term, span })
+        if not @nodes[node].terms.is_empty() {
+          found.get_or_insert(node, []).push(Span { sentence, start, end: last + 1 })
         }
       }
     }
   }
 
-  found
+  found.map((node, spans) => FoundPhrase { terms: @nodes[node].terms, spans })
 }
 
-// Whether `found` has only real occurrences, and has all of those before a point in the search.
+// The node that stands for the words at a span, if they're a whole phrase.
+spec fn PhraseTable.phrase_at(self, sentences: [List<Text>], span: Span) -> NodeId? {
+  if not span.is_inside(sentences) { return none }
+
+  node = try @node_of.get(sentences[span.sentence][span.start..span.end])
+  if @nodes[node].terms.is_empty() { none } else { node }
+}
+
+// Whether `found` has only real places, and has all of those before a point in the search.
 spec fn PhraseTable.is_found_before(
   self,
   sentences: [List<Text>],
-  found: [Occurrence],
+  found: SpansByNode,
   sentence: Int,
   start: Int,
   end: Int,
 ) -> Bool {
-  (every each in found { @occurs(sentences, each.term, each.span) }) and every other: Occurrence {
-    span = other.span
-    is_earlier = (span.sentence, span.start, span.end) < (sentence, start, end)
-    if is_earlier and @occurs(sentences, other.term, span) { found.has(other) }
-  }
+  (every node, spans in found {
+    every span in spans { @phrase_at(sentences, span) == node }
+  })
+    and every span: Span {
+      is_earlier = (span.sentence, span.start, span.end) < (sentence, start, end)
+      if is_earlier and @phrase_at(sentences, span) is some(node) {
+        found.get(node) is some(spans) and spans.has(span)
+      }
+    }
 }

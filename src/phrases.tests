@@ -1,12 +1,19 @@
 fn words(text: Str) -> List<Text> { text.words().map(word => Text(word)) }
 
-// Returns each occurrence as (phrase, sentence, start, end).
+// Returns each occurrence as (phrase, sentence, start, end), in the document's order.
 fn find_in(phrases: [Str], text: Str) -> List<(Int, Int, Int, Int)> {
   var table = PhraseTable.new()
   for number, phrase in phrases { table.add(words(phrase), Term { number }) }
-  table.find(text.split('.').map(words)).map(found => {
-    (Int(found.term.number), Int(found.span.sentence), Int(found.span.start), Int(found.span.end))
-  })
+  var occurrences = List<(Int, Int, Int, Int)>()
+  for found in table.find(text.split('.').map(words)) {
+    for span in found.spans {
+      for term in found.terms {
+        occurrences.push((term.number, span.sentence, span.start, span.end))
+      }
+    }
+  }
+
+  occurrences.sorted_by(each_one => (each_one.1, each_one.2, each_one.3))
 }
 
 test "a phrase needs all of its words, in order" {

@@ -1,10 +1,17 @@
 // Where each term was found in one document, arranged for finding the nearest one quickly.
 
-import ./phrases { Occurrence, Term }
+import ./phrases { FoundPhrase, Term, is_among }
 import ./spans { Reach, Span }
 import ./windows { Window, has_an_end_in, windows_around }
 
-pub type Places { of_term: Map<Term, SortedSpans> }
+// A term's places are those of its groups. Terms that share a phrase can share the group that has
+// its places, so that a word which is in many lists isn't kept again for each.
+pub type Places { groups: List<SortedSpans>, of_term: Map<Term, List<GroupId>> }
+  claim every _, ids in @of_term {
+    not ids.is_empty() and every id in ids { id < @groups.size }
+  }
+
+type GroupId = Size
 
 // The same spans in two orders. Phrases differ in length, so the one that starts last needn't be
 // the one that ends last.
@@ -24,7 +31,11 @@ fn start_key(span: Span) -> (Size, Size, Size) { (span.sentence, span.start, spa
 fn end_key(span: Span) -> (Size, Size, Size) { (span.sentence, span.end, span.start) }
 
 pub spec fn Places.has(self, term: Term, span: Span) -> Bool {
-  @of_term.get(term) is some(spans) and spans.by_start.has(span)
+  @of_term.get(term) is some(ids) and @is_in_groups(ids, span)
+}
+
+spec fn Places.is_in_groups(self, ids: [GroupId], span: Span) -> Bool {
+  any id in ids { @groups.get(id) is some(group) and group.by_start.has(span) }
 }
 
 pub spec fn Places.has_any(self, terms: [Term], span: Span) -> Bool {
@@ -39,28 +50,45 @@ pub spec fn Places.in_order(self) -> List<Span> {
 
   claim result.strictly_sorted((a, b) => a < b)
 
-  @of_term.values().flat_map(spans => spans.by_start).sorted().deduped()
+  rising(@of_term.values().flat_map(ids => ids).flat_map(id => @groups[id].by_start))
 }
 
-pub fn Places.new(occurrences: [Occurrence]) -> Places {
-  claim every other: Occurrence { result.has(other.term, other.span) == occurrences.has(other) }
+spec fn rising(spans: [Span]) -> List<Span> {
+  claim every span: Span { result.has(span) == spans.has(span) }
+  claim result.strictly_sorted((a, b) => a < b)
 
-  var of_term = Map<Term, SortedSpans>()
-  groups = occurrences.group_by(occurrence => occurrence.term)
-  for term, group in groups {
-    invariant every other: Occurrence {
-      is_kept = of_term.get(other.term) is some(spans) and spans.by_start.has(other.span)
-      is_kept == (not _rest.has(other.term) and occurrences.has(other))
-    }
+  last = spans.last() else return []
+  others = rising(spans[..spans.size - 1])
+  others.filter(span => span < last) + [last] + others.filter(span => last < span)
+}
 
-    prove every span: Span {
-      group.has(Occurrence { term, span }) == occurrences.has(Occurrence { term, span })
-    }
-
-    of_term[term] = SortedSpans.new(group.map(occurrence => occurrence.span))
+pub fn Places.new(phrases: [FoundPhrase]) -> Places {
+  claim every term: Term {
+    every span: Span { result.has(term, span) == is_among(phrases, term, span) }
   }
 
-  Places { of_term }
+  var places = Places { groups: [], of_term: Map() }
+  for terms, spans in spans_by_owners(phrases) { places.add_group(terms, spans) }
+  places
+}
+
+// Merges the places of the phrases that belong to the same terms.
+fn spans_by_owners(phrases: [FoundPhrase]) -> Map<List<Term>, List<Span>> {
+  var merged = Map<List<Term>, List<Span>>()
+  for phrase in phrases { merged.get_or_insert(phrase.terms, []).extend(phrase.spans) }
+  merged
+}
+
+fn Places.add_group(edit self, terms: [Term], spans: [Span]) {
+  claim every term: Term {
+    every span: Span {
+      @has(term, span) == ((old self).has(term, span) or (terms.has(term) and spans.has(span)))
+    }
+  }
+
+  id = @groups.size
+  @groups.push(SortedSpans.new(spans))
+  for term in terms { @of_term.get_or_insert(term, []).push(id) }
 }
 
 fn SortedSpans.new(spans: [Span]) -> SortedSpans {
@@ -84,11 +112,26 @@ pub fn Places.is_found(self, term: Term) -> Bool {
   claim result == any span: Span { @has(term, span) }
 
   // A term is only kept if it has a first place.
-  prove if @of_term.get(term) is some(spans) { @has(term, spans.by_start[0]) }
+  prove if @of_term.get(term) is some(ids) { @has(term, @groups[ids[0]].by_start[0]) }
   @of_term.has(term)
 }
 
 pub fn Places.finds_any(self, terms: [Term]) -> Bool { terms.any(term => @is_found(term)) }
+
+// Returns each group once, however many of the terms share it.
+fn Places.groups_of(self, terms: [Term]) -> List<GroupId> {
+  claim every id in result { id < @groups.size }
+  claim every span: Span { @is_in_groups(result, span) == @has_any(terms, span) }
+
+  var ids = List<GroupId>()
+  for term in terms {
+    if @of_term.get(term) is some(own) { ids.extend(own) }
+  }
+
+  ids.sort()
+  ids.dedup()
+  ids
+}
 
 // Returns the places of all these terms, in the document's order and with no repeats.
 pub fn Places.spans_of(self, terms: [Term]) -> List<Span> {
@@ -96,10 +139,11 @@ pub fn Places.spans_of(self, terms: [Term]) -> List<Span> {
   claim result.strictly_sorted((a, b) => a < b)
 
   var spans = List<Span>()
-  for at, term in terms {
-    invariant every span: Span { spans.has(span) == @has_any(terms[..at], span) }
+  ids = @groups_of(terms)
+  for at, id in ids {
+    invariant every span: Span { spans.has(span) == @is_in_groups(ids[..at], span) }
 
-    if @of_term.get(term) is some(found) { spans.extend(found.by_start) }
+    spans.extend(@groups[id].by_start)
   }
 
   spans.sort()
@@ -108,7 +152,10 @@ pub fn Places.spans_of(self, terms: [Term]) -> List<Span> {
 }
 
 pub fn Places.count(self, terms: [Term]) -> Int {
-  terms.sum(term => @of_term.get(term)?.by_start.size else 0)
+  terms.sum(term => {
+    ids = @of_term.get(term) else return 0
+    ids.sum(id => @groups[id].by_start.size)
+  })
 }
 
 // Like `spans_of`, but only looks within a distance of the places of `others`.
@@ -124,12 +171,13 @@ pub fn Places.spans_beside(self, terms: [Term], others: [Term], reach: Reach) ->
 
   windows = windows_around(@spans_of(others), reach.distance)
   var spans = List<Span>()
-  for at, term in terms {
+  ids = @groups_of(terms)
+  for at, id in ids {
     invariant every span: Span {
-      spans.has(span) == (@has_any(terms[..at], span) and has_an_end_in(span, windows))
+      spans.has(span) == (@is_in_groups(ids[..at], span) and has_an_end_in(span, windows))
     }
 
-    if @of_term.get(term) is some(found) { spans.append(found.in_windows(windows)) }
+    spans.append(@groups[id].in_windows(windows))
   }
 
   spans.sort()
@@ -193,9 +241,30 @@ pub fn Places.nearest(self, terms: [Term], anchor: Span, reach: Reach) -> Span? 
       }
     }
 
-    spans = @of_term.get(term) else continue
-    best = nearer(anchor, best, spans.nearest_earlier(anchor, reach))
-    best = nearer(anchor, best, spans.nearest_later(anchor, reach))
+    ids = @of_term.get(term) else continue
+    best = nearer(anchor, best, @nearest_in_groups(ids, anchor, reach))
+  }
+
+  best
+}
+
+fn Places.nearest_in_groups(self, ids: [GroupId], anchor: Span, reach: Reach) -> Span? {
+  claim if result is some(span) { @is_in_groups(ids, span) and reach.covers(anchor, span) }
+  claim every span: Span {
+    if @is_in_groups(ids, span) and reach.covers(anchor, span) { is_as_near(anchor, result, span) }
+  }
+
+  var best: Span? = none
+  for at, id in ids {
+    invariant if best is some(span) { @is_in_groups(ids, span) and reach.covers(anchor, span) }
+    invariant every span: Span {
+      if @is_in_groups(ids[..at], span) and reach.covers(anchor, span) {
+        is_as_near(anchor, best, span)
+      }
+    }
+
+    best = nearer(anchor, best, @groups[id].nearest_earlier(anchor, reach))
+    best = nearer(anchor, best, @groups[id].nearest_later(anchor, reach))
   }
 
   best

@@ -6,7 +6,7 @@ const anchor = Span { sentence: 1, start: 5, end: 7 }
 fn at(start: Size, end: Size, sentence: Size = 1) -> Span { Span { sentence, start, end } }
 
 fn nearest(spans: [Span], distance: Int, side: Side = :either) -> Span? {
-  places = Places.new(spans.map(span => Occurrence { term, span }))
+  places = Places.new(spans.map(span => FoundPhrase { terms: [term], spans: [span] }))
   places.nearest([term], anchor, Reach { distance, side })
 }
 
