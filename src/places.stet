@@ -72,11 +72,35 @@ pub fn Places.new(phrases: [FoundPhrase]) -> Places {
   places
 }
 
-// Merges the places of the phrases that belong to the same terms.
+// Returns the places for each group, by the terms that share it.
 fn spans_by_owners(phrases: [FoundPhrase]) -> Map<List<Term>, List<Span>> {
+  var phrase_counts = Map<Term, Int>()
+  for phrase in phrases {
+    for term in phrase.terms { phrase_counts.increment(term) }
+  }
+
   var merged = Map<List<Term>, List<Span>>()
-  for phrase in phrases { merged.get_or_insert(phrase.terms, []).extend(phrase.spans) }
+  for phrase in phrases {
+    for terms in owners_of(phrase, phrase_counts) {
+      merged.get_or_insert(terms, []).extend(phrase.spans)
+    }
+  }
+
   merged
+}
+
+// Splits a phrase's terms into sets, each of which gets one copy of its places. Any split gives the
+// right answers. More copies take more memory, but fewer leave a term with more groups to search.
+fn owners_of(phrase: FoundPhrase, phrase_counts: Map<Term, Int>) -> List<List<Term>> {
+  claim every term: Term {
+    phrase.terms.has(term) == any terms in result { terms.has(term) }
+  }
+
+  // Then the copies only take a few times the size of the document, or else of the rule file.
+  if min(phrase.terms.size, phrase.spans.size) <= 4 { return phrase.terms.map(term => [term]) }
+
+  // Only terms of about the same size share, or short ones would break a long one into many groups.
+  phrase.terms.group_by(term => phrase_counts[term].ilog10()).values()
 }
 
 fn Places.add_group(edit self, terms: [Term], spans: [Span]) {

@@ -32,6 +32,17 @@ fn many_rules() -> Text {
   text + "exclusive {List.filled_by(rule_count, n => "c{n}").join(", ")} }"
 }
 
+// Several long lists have the same words. Each word is also in a short list, and has its own rule.
+fn overlapping_lists() -> Text {
+  var text = "list products = {List.filled_by(list_size, n => "\"p{n}\"").join(", ")}\n"
+  for n in 0..6 { text.add("list long{n} = products, \"other{n}\"\n") }
+  for n in 0..list_size {
+    text.add("list short{n} = \"p{n}\", \"alias{n}\" category c{n} \{ match \"p{n}\" }\n")
+  }
+
+  text + `category last { match "x" within 1 after products }`
+}
+
 fn main() {
   rules = many_rules()
   var start = Clock.monotonic()
@@ -69,4 +80,13 @@ fn main() {
   long = Tagger.parse("category a \{ match \"{"ha ".repeat(2_000)}\" }").with_cap(none)
   laughs = long.tag(Document("ha ".repeat(4_000)).sentences).tags[0].evidence[0].matches
   check("a phrase of one word 2,000 times", laughs.size == 2_001, start)
+
+  start = Clock.monotonic()
+  catalog = Document(List.filled_by(list_size, n => "p{n} {"x ".repeat(20)}").join("").repeat(8))
+  tags = Tagger.parse(overlapping_lists()).tag(catalog.sentences).tags
+  check(
+    "a long list whose words are in other lists too",
+    tags.size == list_size + 1 and tags[list_size].evidence[0].count() == 8 * list_size,
+    start,
+  )
 }

@@ -92,14 +92,15 @@ fn Author.category(edit self, prefix: Str, depth: Int) {
   @text.add("}\n")
 }
 
-fn Author.file(edit self) {
-  for number in 0..@rng.below(3) {
-    @text.add("list list{number} = ")
-    phrases = @terms(", ")
-    @lists.push(phrases)
-    @text.add("\n")
-  }
+fn Author.list(edit self) {
+  @text.add("list list{@lists.size} = ")
+  phrases = @terms(", ")
+  @lists.push(phrases)
+  @text.add("\n")
+}
 
+fn Author.file(edit self) {
+  for _ in 0..@rng.below(3) { @list() }
   for _ in 0..@rng.between(3, 5) { @category("", 0) }
   paths = @rules.categories.map(category => category.path)
   for _ in 0..@rng.below(4) {
@@ -236,6 +237,17 @@ test "the whole report is what checking every rule gives" (seed: u64) { _ = comp
 
 test "ordinary text gives the report of the words that were meant" (seed: u64) {
   _ = compare(seed, :text)
+}
+
+// Only a phrase that's common in both the rules and the document has its places shared by terms.
+test "a long document gives the plain tagger's report too" (seed: u64) {
+  set_time_limit(120s)
+  var author = Author { rng: random.new(seed), words: ["a", "b", "c"] }
+  for _ in 0..6 { author.list() }
+  author.file()
+  if plain.is_circular(author.rules) { return }
+
+  _ = author.tag_tokens(Tagger.parse(author.text), 12)
 }
 
 test "the random rule files reach every kind of outcome often" {
