@@ -43,6 +43,8 @@ pub fn Tagger.parse(rules: Str) -> Tagger fails RuleError { Tagger.parse_with(ru
 // text into sentences of tokens. It's applied to each phrase, so that they match your documents.
 pub fn Tagger.parse_with(rules: Str, take split: fn(Str) -> List<List<Text>>) -> Tagger
     fails RuleError {
+  claim if succeeds { result.book.cap == 100 }
+
   Tagger { book: rulebook.parse(rules, split) }
 }
 

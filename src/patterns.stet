@@ -85,7 +85,11 @@ pub spec fn Clause.all_anchors(self, places: Places) -> List<Span> {
 }
 
 pub spec fn Clause.first_anchors(self, places: Places, cap: Cap?) -> List<Span> {
-  if cap is some(most) { @all_anchors(places).first_items(most) } else { @all_anchors(places) }
+  capped(@all_anchors(places), cap)
+}
+
+pub spec fn capped(spans: [Span], cap: Cap?) -> List<Span> {
+  if cap is some(most) { spans.first_items(most) } else { spans }
 }
 
 // Whether `matches` has each of this clause's that the cap allows.
@@ -147,6 +151,19 @@ pub fn Pattern.check(self, places: Places, cap: Cap?) -> Outcome? {
   for at, clause in @clauses {
     invariant every done in @clauses[..at] { done.is_listed_in(places, cap, matches) }
     invariant is_negated == any found in matches { found.negated_by is not none }
+    invariant is_negated == any done in @clauses[..at] { not done.holds(places) }
+    invariant at == 0 or not matches.is_empty()
+    invariant every found in matches {
+      any done in @clauses { done.explains(places, found) }
+    }
+
+    invariant every done in @clauses[..at] {
+      any anchor: Span { done.fits(places, anchor) }
+    }
+
+    invariant matches.map(found => found.span)
+      == @clauses[..at].flat_map(done => done.first_anchors(places, cap))
+    invariant matches.size + left_out == @clauses[..at].sum(done => done.all_anchors(places).size)
 
     outcome = try clause.check(places, cap)
     is_negated = is_negated or outcome.is_negated
@@ -154,6 +171,11 @@ pub fn Pattern.check(self, places: Places, cap: Cap?) -> Outcome? {
     matches.append(take outcome.matches)
   }
 
+  prove @clauses[..@clauses.size] == @clauses
+  prove @fits(places)
+  prove is_negated != @holds(places)
+  prove matches.size + left_out == @count(places)
+  prove @has_matches(places, cap, matches)
   Outcome { is_negated, matches, left_out }
 }
 
@@ -165,22 +187,65 @@ fn Clause.check(self, places: Places, cap: Cap?) -> Outcome? {
     }
   }
 
-  claim if result is some(outcome) {
-    outcome.matches.map(found => found.span) == @first_anchors(places, cap)
-      and outcome.matches.size + outcome.left_out == @all_anchors(places).size
-  }
-
+  claim if result is some(outcome) { outcome.lists(@all_anchors(places), cap) }
   claim (result is not none) == any anchor: Span { @fits(places, anchor) }
 
   var standing = Outcome { is_negated: false, matches: [] }
   var negated = Outcome { is_negated: true, matches: [] }
-  for anchor in @anchors(places) {
+  anchors = @anchors(places)
+  for at, anchor in anchors {
+    invariant not standing.is_negated and negated.is_negated
+    invariant standing.lists(@those_that_fit(places, anchors[..at], is_negated: false), cap)
+    invariant negated.lists(@those_that_fit(places, anchors[..at], is_negated: true), cap)
+    invariant every found in standing.matches {
+      @explains(places, found) and found.negated_by is none
+    }
+
+    invariant every found in negated.matches {
+      @explains(places, found) and found.negated_by is not none
+    }
+
     found = @match_at(places, anchor) else continue
     if found.negated_by is none { standing.add(found, cap) } else { negated.add(found, cap) }
   }
 
+  proof no_anchor_is_missed(self, places, anchors)
   if not standing.matches.is_empty() { return standing }
   if negated.matches.is_empty() { none } else { negated }
+}
+
+// Whether this lists the first of these anchors that the cap allows, and counts the rest.
+spec fn Outcome.lists(self, anchors: [Span], cap: Cap?) -> Bool {
+  @matches.map(found => found.span) == capped(anchors, cap)
+    and @matches.size + @left_out == anchors.size
+}
+
+spec fn Clause.those_that_fit(
+  self,
+  places: Places,
+  anchors: [Span],
+  is_negated: Bool,
+) -> List<Span> {
+  anchors.filter(anchor => @fits(places, anchor) and @is_negated(places, anchor) == is_negated)
+}
+
+// Going through the anchors that are worth trying is as good as going through every place.
+proof fn no_anchor_is_missed(clause: Clause, places: Places, anchors: [Span]) {
+  require anchors.strictly_sorted((a, b) => a < b)
+  require every span: Span {
+    if clause.fits(places, span) { anchors.has(span) }
+  }
+
+  claim clause.those_that_fit(places, anchors, not clause.holds(places))
+    == clause.all_anchors(places)
+  claim clause.holds(places) == not clause.those_that_fit(places, anchors, false).is_empty()
+  claim (any span: Span { clause.fits(places, span) }) == not clause.all_anchors(places).is_empty()
+
+  tried = clause.those_that_fit(places, anchors, not clause.holds(places))
+  all = clause.all_anchors(places)
+  prove every span: Span { tried.has(span) == clause.reports(places, span) }
+  prove every span: Span { all.has(span) == clause.reports(places, span) }
+  same_members_sorted(tried, all, (a, b) => a < b)
 }
 
 // Every rule's outcome is kept until the report is made, so this is where the cap has to apply.

@@ -68,25 +68,73 @@ pub fn Places.new(phrases: [FoundPhrase]) -> Places {
   }
 
   var places = Places { groups: [], of_term: Map() }
-  for terms, spans in spans_by_owners(phrases) { places.add_group(terms, spans) }
+  merged = spans_by_owners(phrases)
+  for terms, spans in merged {
+    invariant every term: Term {
+      every span: Span {
+        places.has(term, span) == any owners, kept in merged {
+          not _rest.has(owners) and owners.has(term) and kept.has(span)
+        }
+      }
+    }
+
+    places.add_group(terms, spans)
+  }
+
   places
 }
 
-// Returns the places for each group, by the terms that share it.
-fn spans_by_owners(phrases: [FoundPhrase]) -> Map<List<Term>, List<Span>> {
+// The places for each group, by the terms that share it.
+type SpansByOwners = Map<List<Term>, List<Span>>
+
+spec fn is_owned(merged: SpansByOwners, term: Term, span: Span) -> Bool {
+  any terms, spans in merged { terms.has(term) and spans.has(span) }
+}
+
+fn spans_by_owners(phrases: [FoundPhrase]) -> SpansByOwners {
+  claim every term: Term {
+    every span: Span {
+      is_owned(result, term, span) == is_among(phrases, term, span)
+    }
+  }
+
   var phrase_counts = Map<Term, Int>()
   for phrase in phrases {
     for term in phrase.terms { phrase_counts.increment(term) }
   }
 
-  var merged = Map<List<Term>, List<Span>>()
-  for phrase in phrases {
-    for terms in owners_of(phrase, phrase_counts) {
-      merged.get_or_insert(terms, []).extend(phrase.spans)
+  var merged = SpansByOwners()
+  for at, phrase in phrases {
+    invariant every term: Term {
+      every span: Span {
+        is_owned(merged, term, span) == is_among(phrases[..at], term, span)
+      }
     }
+
+    give(edit merged, owners_of(phrase, phrase_counts), phrase.spans)
   }
 
   merged
+}
+
+fn give(edit merged: SpansByOwners, owners: [List<Term>], spans: [Span]) {
+  claim every term: Term {
+    every span: Span {
+      is_given = spans.has(span) and any terms in owners { terms.has(term) }
+      is_owned(merged, term, span) == (is_owned(old merged, term, span) or is_given)
+    }
+  }
+
+  for at, next in owners {
+    invariant every term: Term {
+      every span: Span {
+        is_given = spans.has(span) and any terms in owners[..at] { terms.has(term) }
+        is_owned(merged, term, span) == (is_owned(old merged, term, span) or is_given)
+      }
+    }
+
+    merged.get_or_insert(next, []).extend(spans)
+  }
 }
 
 // Splits a phrase's terms into sets, each of which gets one copy of its places. Any split gives the

@@ -107,6 +107,15 @@ fn mentioned(book: Rulebook, places: Places, tally: Tally) -> List<CategoryId> {
   claim every id: CategoryId { result.has(id) == comes_near(book, places, id) }
   claim is_rising(result)
 
+  prove every id: CategoryId { tally.counted.has(id) == has_support(book, places, id) }
+  prove every id: CategoryId {
+    tally.blocked.has(id) == not rules_with(book, places, :blocked, id).is_empty()
+  }
+
+  prove every id: CategoryId {
+    tally.negated.has(id) == not rules_with(book, places, :negated, id).is_empty()
+  }
+
   var ids = tally.counted.keys() + tally.blocked.keys() + tally.negated.keys()
   ids.sort()
   ids.dedup()
