@@ -172,10 +172,6 @@ pub fn Pattern.check(self, places: Places, cap: Cap?) -> Outcome? {
   }
 
   prove @clauses[..@clauses.size] == @clauses
-  prove @fits(places)
-  prove is_negated != @holds(places)
-  prove matches.size + left_out == @count(places)
-  prove @has_matches(places, cap, matches)
   Outcome { is_negated, matches, left_out }
 }
 

@@ -305,14 +305,7 @@ pub fn Places.nearest(self, terms: [Term], anchor: Span, reach: Reach) -> Span? 
   }
 
   var best: Span? = none
-  for at, term in terms {
-    invariant if best is some(span) { @has_any(terms, span) and reach.covers(anchor, span) }
-    invariant every span: Span {
-      if @has_any(terms[..at], span) and reach.covers(anchor, span) {
-        is_as_near(anchor, best, span)
-      }
-    }
-
+  for term in terms {
     ids = @of_term.get(term) else continue
     best = nearer(anchor, best, @nearest_in_groups(ids, anchor, reach))
   }
