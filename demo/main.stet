@@ -46,6 +46,8 @@ fn quotes(document: Document, evidence: [Evidence]) -> Text {
       if found.negated_by is some(span) { part.add(" but \"{document.quote(span)}\"") }
       parts.push("{part} (line {rule.line})")
     }
+
+    if rule.left_out > 0 { parts.push("{rule.left_out} more (line {rule.line})") }
   }
 
   parts.join(", ")

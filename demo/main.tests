@@ -20,3 +20,10 @@ test "the samples show a tag, and a near miss of each common kind" {
 
     `
 }
+
+test "matches beyond the cap are mentioned" {
+  document = Document("The app is down. ".repeat(3))
+  report = Tagger.parse(rules).with_cap(1).tag(document.sentences)
+  expect quotes(document, report.tags[0].evidence)
+    == `"down" near "app" (line 23), 2 more (line 23)`
+}
