@@ -37,7 +37,11 @@ pub type RuleError = scan.ParseError
 pub type Tagger { book: Rulebook }
 
 // Reads rules for use on the sentences of a Document.
-pub fn Tagger.parse(rules: Str) -> Tagger fails RuleError { Tagger.parse_with(rules, tokens.split) }
+pub fn Tagger.parse(rules: Str) -> Tagger fails RuleError {
+  claim if succeeds { result.book.cap == 100 }
+
+  Tagger.parse_with(rules, tokens.split)
+}
 
 // Reads rules for use with a tokenizer of your own, such as one that stems words. `split` turns a
 // text into sentences of tokens. It's applied to each phrase, so that they match your documents.

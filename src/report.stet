@@ -46,7 +46,11 @@ Reason is Shown {
 pub data Evidence { category: Text, line: Int, matches: List<Match>, left_out: Size = 0 }
 
 // Returns how many matches this would list with no cap.
-pub fn Evidence.count(self) -> Int { @matches.size + @left_out }
+pub fn Evidence.count(self) -> Int {
+  claim result == @matches.size + @left_out
+
+  @matches.size + @left_out
+}
 
 // Returns the paths of the assigned categories.
 pub fn Report.categories(self) -> List<Text> { @tags.map(tag => tag.category) }

@@ -16,7 +16,7 @@ import ./phrases { PhraseTable }
 import ./syntax { eat_keyword }
 import ./vocabulary { Vocabulary }
 
-// Each rule's pattern has the same position in the index.
+// Each rule's pattern has the same position in the index. A rule file doesn't set the cap.
 pub data Rulebook {
   table: PhraseTable,
   rules: List<Rule>,
