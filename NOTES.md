@@ -14,6 +14,7 @@ SPEC.md is silent on these. Each says what was decided.
 - **Should the `>` of quoted mail be skipped?** It's a token, like any symbol. So a phrase is missed if it wraps in a quoted reply, and a line with only `>` or `=====` doesn't end a sentence. Skipping it would keep a rule from looking for it.
 - **Are full-width letters and signs the same as ASCII ones?** No. "ＰＣ" isn't "PC", "５０％" loses its ％, and "３．５０" is two sentences. Folding them would suit Japanese and Chinese text.
 - **Should `Document` be told the language?** It isn't. So "Mr." ends a sentence, while Greek's `;`, Tibetan's `།` and a Thai space don't, and Turkish "İADE" isn't "iade". A caller can use `parse_with` instead.
+- **Should phrases that begin with one another share their places?** They don't. Each different phrase keeps its own, so rules for "$", "$$", "$$$" and so on each add memory for every token of a document that repeats that word. That's limited by the longest phrase and not by the number of rules, so it's taken to be outside rule 9. README.md has figures.
 
 ## Rules that always hold
 1. The index never changes the answer that checking every rule would give.

@@ -74,19 +74,33 @@ Exclusive groups may overlap, and may cross branches. A file is refused if they'
 |-|-|
 | `Tagger.parse(rules)` | Reads and indexes the rules, or fails with a `RuleError` that has a message, a line and a column. |
 | `Tagger.parse_with(rules, split)` | The same, for your own tokenizer or stemmer. `split` turns a text into sentences of tokens. |
+| `tagger.with_cap(cap)` | Returns a tagger with another cap on the matches that are listed, of at least 1, or with no cap for `none`. `Cap.of(n)` checks a number from outside. |
 | `tagger.tag(sentences)` | Returns a `Report` for a list of sentences, each a list of tokens. |
 | `tagger.categories()` | Lists every category's path. |
 | `report.tags` | Each assigned `category`, with its `weight` and `evidence`. `report.categories()` and `report.has(path)` are shortcuts. |
 | `report.near_misses` | Each `category` that nearly was, with its `evidence` and a `reason`: `vetoed` with the vetoes' own evidence, `negated`, `outranked` with the winner, or `parent_lost`. |
 | `Document(text)` | Splits text into `sentences`. `quote(span)` and `byte_range(span)` find a span in the text again, and panic if the document has no such span. |
 
-A piece of `Evidence` has a rule's `category`, its `line` in the rule file, and its `matches`. A `Match` has a `span`, the `nearby` spans that met its `within`s, and the span that it was `negated_by`, if any. A `Span` is the tokens `start..end` of one `sentence`, all counted from 0.
+A piece of `Evidence` has a rule's `category`, its `line` in the rule file, its `matches`, and their `count()`. A `Match` has a `span`, the `nearby` spans that met its `within`s, and the span that it was `negated_by`, if any. A `Span` is the tokens `start..end` of one `sentence`, all counted from 0.
+
+**Matches are capped at 100.** A piece of evidence lists the first 100 matches of each part of its rule's `and`, in tags, near misses and vetoes alike. Its `count()` is how many it would list with no cap, and `left_out` is how many of those are missing. The cap changes nothing else in a report. To highlight every hit, use `Tagger.parse(rules).with_cap(none)`.
 
 `Document` keeps words and symbols, and drops punctuation. It ends a sentence at an ellipsis, at any mark that Unicode lists as ending one, such as a period or a question mark, or at a blank line, but not at a single line break. It doesn't know abbreviations, so "Mr." ends a sentence, but "example.com" and "3.50" are one word each. So is "123.Please", where a space is missing. In Chinese, Japanese, Thai, Lao, Khmer and Burmese, which have no spaces, each character is a token. If that doesn't suit your text, use `parse_with` and pass your own tokens.
 
+## What a document can cost
 With 50,000 rules, parsing takes about 0.3 s, and a ticket of 100 words about 20 µs. A sentence of a million words takes about 0.5 s.
 
-**Limit the size of documents that strangers send.** At worst, time and memory grow with the document's size times the number of rules or lists that share a word, even if the report is empty. With the same `veto` in each of 2,000 categories, an 80 KB document that repeats its word takes 3 GB. One `veto` above them all takes half that, if each is a near miss with its own copy of the matches.
+Under a cap, memory doesn't grow with a document's size times the number of rules or lists that share a word. A mail that has one word 80,000 times, where 200 vetoes or 200 lists share that word, takes under 30 MB. With no cap, every match of every rule is kept, and those vetoes take 2.5 GB.
+
+**Still limit the size of documents that strangers send.** These are the worst costs under the cap of 100, each measured on a document of at most 1 MB that was written to hurt.
+
+| What grows | Measured |
+|-|-|
+| Memory, with the number of tokens. | A million `$` signs take 160 MB with one rule for `"$"`, and 370 MB if it's in four lists. More lists than that share its places, so 200 take 160 MB. |
+| Memory, with the tokens times the different phrases that match from one token. Those have to begin with one another, so they're no more than the longest has words. | With ten rules, for `"$"`, `"$$"` and so on, that document takes 1 GB. With 200 such rules for one word, 80,000 of it take 1.5 GB. |
+| The report, with the cap times its pieces of evidence. A tag repeats the evidence below it, and a near miss the vetoes above it. | 200 vetoes above 200 near misses take 340 MB, once each has 100 matches. |
+| Time, with the tokens times the rules that share them, since every match is counted. | 200 rules that each have a `within` and an `unless` take 1.6 s on 80,000 matches each, and 26 s on a million. |
+| Time to find a nearby word from a list, with the number of ways that it overlaps other lists of its size. This only counts words that are in over four lists, and that the document has over four times. | With ten lists that each have half or more of 5,000 words, one rule takes 2 s on 200,000 words. |
 
 ## What's proved
 These are proved of the `Report` that `tagger.tag` returns, for any rules and any sentences. The claims are on `Tagger.tag`, in the terms of src/meaning.stet and src/report_spec.stet.
@@ -95,7 +109,9 @@ These are proved of the `Report` that `tagger.tag` returns, for any rules and an
 - **Two exclusive categories are never both assigned.**
 - **A veto always blocks.** Nothing at or below it is assigned, and the rules there add no weight above it.
 - **A tag has its true weight and evidence.** There's one piece for each rule that counts, in order, with that rule's category and line.
-- **Positions are real.** A match's span holds one of its rule's phrases. It has a `nearby` span for each `within`, in order. Those and any `negated_by` span hold the words that the rule asks for there, are in reach and on the right side, and are the nearest that are. No match that stands is left out.
+- **Positions are real.** A match's span holds one of its rule's phrases. It has a `nearby` span for each `within`, in order. Those and any `negated_by` span hold the words that the rule asks for there, are in reach and on the right side, and are the nearest that are.
+- **A match is only left out where the cap says so.** For each part of an `and` in turn, evidence lists the first places where it matches, in the document's order, once each, and as many as the cap allows. Those are its matches that stand, or its negated ones if none does. The count is that of all such places.
+- **The cap doesn't come into which rules count, the weights, the counts or the contests.** Everything here holds under any cap and with none. A tagger starts with a cap of 100, and `with_cap` changes only that.
 - **Phrases and nearness never reach across a sentence boundary.** A phrase is found exactly where its tokens are in a row in one sentence, and the nearby and negating words of a match are in that sentence.
 - **A negated match never counts,** as evidence or as a veto.
 - **Near misses are true, and none is left out.** Every unassigned category that has a rule which counts, is blocked or is negated is one, with the true reason and evidence. A vetoed one has every veto that matched on it or above it.
@@ -113,7 +129,8 @@ The proofs rely on holding a parent's contest before its child's, and rivals' to
 ## What's only tested
 - **Reading a rule file,** which includes what each phrase, list and `exclusive` stands for, and which files are refused.
 - **Splitting text** into sentences and tokens, and ignoring case, apostrophes and how an accent is encoded.
-- **Details of a report:** which of two equally near words is given, which of several `unless` parts or winning rivals is named, that a category's vetoes and the matches of each part of an `and` come in order and once each, and which negated matches are shown. So are `report.has`, `report.categories` and `quote`.
-- **Speed,** by test/scale.stet, which checks the answers to large inputs, and fails if one takes over 20 s. Memory isn't tested.
+- **Details of a report:** which of two equally near words is given, which of several `unless` parts or winning rivals is named, that a category's vetoes come in order and once each, and that none of those depends on the cap. So are `report.has`, `report.categories` and `quote`.
+- **Speed,** by test/scale.stet, which checks the answers to large inputs, and fails if one takes over 20 s.
+- **Memory.** test/memory.stet fails if a mail of 80,000 words takes 200 MB, with 200 rules or lists that share its word. tests/memory.tests does the like with a tighter limit, on drawn rules and lists of each kind.
 
-tests/agreement.tests compares whole reports on random rule files with a plain tagger that checks every rule at every position. It does so on ready-made tokens, and on ordinary text in varied case and punctuation, where each reported span also has to be the bytes that its words were typed at. tests/any_text.tests checks on arbitrary text that a phrase matches a document made of it, that one apostrophe can stand for another, and that a sentence ends whatever is on either side. src/tokens.tests goes through Unicode's punctuation, cased letters and scripts without spaces.
+tests/agreement.tests compares whole reports on random rule files with a plain tagger that checks every rule at every position. It does so on ready-made tokens, under several caps and none, and on ordinary text in varied case and punctuation, where each reported span also has to be the bytes that its words were typed at. tests/any_text.tests checks on arbitrary text that a phrase matches a document made of it, that one apostrophe can stand for another, and that a sentence ends whatever is on either side. src/tokens.tests goes through Unicode's punctuation, cased letters and scripts without spaces.
