@@ -11,10 +11,10 @@ SPEC.md is silent on these. Each says what was decided.
 - **Which near misses are reported?** Besides the vetoed ones that SPEC.md asks for, those that were negated or outranked, or whose parent lost.
 - **Is "Node.JS" one word or two sentences?** Two, since it looks just like "refund.Also". So a rule for "node.js" doesn't match it, though case is otherwise ignored.
 - **Is "order 123.Please" one word or two sentences?** The period is part of a word, as it is in "scan1.PDF". The same goes for "NO.Please", and for a script without capitals, such as Korean. So a missing space there hides a word and the end of a sentence. Ending the sentence would instead split file names and addresses.
-- **Should the `>` of quoted mail be skipped?** It's a token, like any symbol. So a phrase is missed if it wraps in a quoted reply, and a line with only `>` or `=====` doesn't end a sentence. Skipping it would keep a rule from looking for it.
 - **Are full-width letters and signs the same as ASCII ones?** No. "ＰＣ" isn't "PC", "５０％" loses its ％, and "３．５０" is two sentences. Folding them would suit Japanese and Chinese text.
 - **Should `Document` be told the language?** It isn't. So "Mr." ends a sentence, while Greek's `;`, Tibetan's `།` and a Thai space don't, and Turkish "İADE" isn't "iade". A caller can use `parse_with` instead.
-- **Should phrases that begin with one another share their places?** They don't. Each different phrase keeps its own, so rules for "$", "$$", "$$$" and so on each add memory for every token of a document that repeats that word. That's limited by the longest phrase and not by the number of rules, so it's taken to be outside rule 9. README.md has figures.
+- **Where does a line of a mail end?** At LF, CR LF or CR, as in a rule file. A form feed or U+2028 doesn't start a line, since a mail program puts no `>` after one when it quotes the text.
+- **Does a sentence run on between two sections of the same name?** No. Each section that a caller gives starts a new one.
 
 ## Rules that always hold
 1. The index never changes the answer that checking every rule would give.
@@ -25,7 +25,9 @@ SPEC.md is silent on these. Each says what was decided.
 6. Every assigned category comes with its parent, and with positions where its words really are.
 7. The cap only changes which positions are listed. Tags, weights, near misses, reasons, counts and the rules shown as evidence are the same under every cap, and with none.
 8. The matches listed for a part of a rule are the first of those that it would list with no cap, and as many as the cap allows.
-9. Under a cap, memory doesn't grow with a document's size times the number of rules or lists that share a word.
+9. Under a cap, memory doesn't grow with a document's size times the number of rules or lists that share a word. Phrases that begin with one another needn't share their places.
+10. Words in a section where a rule doesn't look never change what that rule finds, whether as a match, a nearby word, a negating word or a veto. They make no near miss, and take no place in its count or under the cap.
+11. No sentence has words from two sections, so phrases, nearness and negation never reach from one to another.
 
 ## Other rules
 - Of two nearby words that are equally near, the one before the match is reported, and then the shorter phrase. If several `unless` parts apply, the first one that's written is reported.
@@ -34,7 +36,10 @@ SPEC.md is silent on these. Each says what was decided.
 - Tags and near misses are in the order that their categories were declared, and evidence in the order of the rules. A rule's matches are listed for each part of its `and` in turn, so a place that meets two parts is there twice, and counts twice.
 - A phrase is refused if it has no words or a sentence ends inside it. It can't contain a double quote or a line break. A line of a rule file ends at LF, CR LF or CR.
 - A weight is from 1 to 4,294,967,295, a distance is at least 1, and a priority may be negative.
-- Names of lists and categories are made of letters, digits, `_` and `-`, and their case counts.
+- In a rule file, names of lists, categories and sections are made of letters, digits, `_` and `-`, and their case counts. A document's section can have any name, but only the parts with no `in` look in one that the file doesn't know.
+- `in`, `skip` and `sections` aren't reserved, so a list, a category or a section can have one of those names.
+- After `-----Original Message-----`, the `>` signs that start a line still aren't tokens, and a change in their number still ends a sentence. The words of that line are tokens of `quoted`.
+- In a mail's subject, and in any text that isn't a mail's message, `>` is a token like any other symbol.
 - `Document` keeps `#`, `%`, `&` and `@` as tokens, and treats a line with only punctuation as blank.
 - A period with no space after it is part of the word, unless it's between a small letter and a capital, as in "refund.Also". A hyphen splits a word in two, in rules and documents alike.
 - One underscore, soft hyphen or word joiner between two letters or digits is part of the word. Any other underscore is punctuation, so "_not_" is "not". A zero-width space or a direction mark splits a word.
