@@ -17,10 +17,12 @@ import ./src/places { Places }
 import ./src/report
 import ./src/report_spec { are_in_order, assigns, has_right_near_misses, has_right_tags }
 import ./src/rulebook { Rulebook }
+import ./src/sections
 import ./src/spans
 import ./src/tokens
 
 pub type Document = tokens.Document
+pub type Sections = sections.Sections
 pub type Span = spans.Span
 pub type Match = patterns.Match
 pub type Cap = patterns.Cap
