@@ -11,13 +11,15 @@ pub module
 import scan
 import ./src/hierarchy { CategoryId }
 import ./src/meaning { is_vetoed }
+import ./src/outline { Outline }
 import ./src/patterns
 import ./src/phrases { Term }
 import ./src/places { Places }
 import ./src/report
 import ./src/report_spec { are_in_order, assigns, has_right_near_misses, has_right_tags }
 import ./src/rulebook { Rulebook }
-import ./src/sections
+import ./src/scopes { Layout, Scope }
+import ./src/sections { outline_of }
 import ./src/spans
 import ./src/tokens
 
@@ -67,10 +69,11 @@ pub fn Tagger.categories(self) -> List<Text> {
   @book.contests.hierarchy.categories.map(category => category.path)
 }
 
-// Tags a document, given the tokens of each of its sentences. Their case doesn't matter.
+// Tags a document, given the tokens of each of its sentences. Their case doesn't matter, and
+// they're all in the section `body`.
 pub fn Tagger.tag(self, sentences: [List<Text>]) -> Report {
   spec book = @book
-  spec places = @places_in(sentences)
+  spec places = @places_in(sentences, Outline.new())
 
   // A category is assigned exactly when a rule counts for it, its parent is assigned, and no
   // assigned rival outranks it. Each tag has its true weight, and the true matches of each rule
@@ -99,10 +102,35 @@ pub fn Tagger.tag(self, sentences: [List<Text>]) -> Report {
   claim are_in_order(book, result.tags.map(tag => tag.category))
   claim are_in_order(book, result.near_misses.map(miss => miss.category))
 
-  report.build(@book, @places_in(sentences))
+  report.build(@book, @places_in(sentences, Outline.new()))
 }
 
-fn Tagger.places_in(self, sentences: [List<Text>]) -> Places {
+// Tags a document that's in sections. The claims are the same as those of `tag`.
+pub fn Tagger.tag_sections(self, document: Sections) -> Report {
+  spec book = @book
+  spec places = @places_in(document.sentences, outline_of(document))
+
+  claim has_right_tags(book, places, result)
+  claim every id: CategoryId {
+    if is_vetoed(book, places, id) { not assigns(book, result, id) }
+  }
+
+  claim every a: CategoryId {
+    every b: CategoryId {
+      if book.contests.are_rivals(a, b) {
+        not (assigns(book, result, a) and assigns(book, result, b))
+      }
+    }
+  }
+
+  claim has_right_near_misses(book, places, result)
+  claim are_in_order(book, result.tags.map(tag => tag.category))
+  claim are_in_order(book, result.near_misses.map(miss => miss.category))
+
+  report.build(@book, @places_in(document.sentences, outline_of(document)))
+}
+
+fn Tagger.places_in(self, sentences: [List<Text>], outline: Outline) -> Places {
   // A term is at just the spans whose words are one of its phrases, all in one sentence.
   claim every term: Term {
     every span: Span {
@@ -115,6 +143,13 @@ fn Tagger.places_in(self, sentences: [List<Text>]) -> Places {
     }
   }
 
+  // A part of a rule looks in just the sentences whose sections it covers.
+  claim every scope: Scope {
+    every sentence: Size {
+      result.layout.is_in(scope, sentence) == scope.covers(outline.section_of(sentence))
+    }
+  }
+
   keys = sentences.map(sentence => sentence.map(token => tokens.word_key(token)))
-  Places.new(@book.table.find(keys))
+  Places.new(@book.table.find(keys), Layout.new(outline))
 }

@@ -1,6 +1,9 @@
 // Says which section each sentence of a document is in.
 
+pub const subject = "subject"
 pub const body = "body"
+pub const quoted = "quoted"
+pub const signature = "signature"
 
 // `starts` has the first sentence of each section after the first, and the last section has no end.
 // So a name is kept once, however many sentences it has.

@@ -1,9 +1,10 @@
 // Reads a pattern:
 //
 //     pattern  = clause ("and" clause)*
-//     clause   = terms neighbor* ("unless" neighbor)*
+//     clause   = terms neighbor* ("unless" neighbor)* ("in" sections)?
 //     neighbor = "within" NUMBER ("of" | "before" | "after") terms
 //     terms    = term | "(" term ("or" term)* ")"
+//     sections = NAME | "(" NAME ("or" NAME)* ")"
 
 import scan { Scanner }
 import ./patterns { Clause, Neighbor, Pattern }
@@ -35,7 +36,27 @@ fn read_clause(edit input: Scanner, edit vocabulary: Vocabulary) -> Clause {
 
   // A reader would take this to be part of the `unless`.
   refuse(edit input, "within", "each `within` has to come before the first `unless`")
+  if eat_keyword(edit input, "in") {
+    clause.scope = :only(read_sections(edit input, vocabulary))
+    refuse(edit input, "within", "each `within` has to come before the `in`")
+    refuse(edit input, "unless", "each `unless` has to come before the `in`")
+  }
+
   clause
+}
+
+fn read_sections(edit input: Scanner, vocabulary: Vocabulary) -> List<Text> {
+  claim if succeeds { input.remaining() <= (old input).remaining() }
+
+  is_choice = input.eat_token("(")
+  var names: List<Text> = [vocabulary.expect_section(edit input)]
+  if is_choice {
+    while eat_keyword(edit input, "or") { names.push(vocabulary.expect_section(edit input)) }
+    if not input.eat_token(")") { fail input.error("expected `or` or `)`") }
+  }
+
+  refuse(edit input, "or", "put a choice of sections in parentheses")
+  names
 }
 
 fn read_neighbor(edit input: Scanner, edit vocabulary: Vocabulary) -> Neighbor {

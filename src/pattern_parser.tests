@@ -59,3 +59,20 @@ test "a slip is reported where it is" {
   expect refusal(`"a" within 2 "b"`) == "14: expected `of`, `before` or `after`"
   expect refusal(`"a" and`) == "8: expected a phrase in quotes, or the name of a list"
 }
+
+test "each clause may end with the sections that it looks in" {
+  pattern = read(`"a" unless within 1 of "b" in quoted and "a" and "a" in (subject or body)`)
+  expect pattern.clauses.map(clause => clause.scope)
+    == [:only(["quoted"]), :unskipped, :only(["subject", "body"])]
+}
+
+test "a slip in an `in` is reported where it is" {
+  expect refusal(`"a" in`) == "7: expected the name of a section"
+  expect refusal(`"a" in (body or Subject)`)
+    == "17: no section named Subject is declared before this"
+  expect refusal(`"a" in (body, subject)`) == "13: expected `or` or `)`"
+  expect refusal(`"a" in body or subject`) == "13: put a choice of sections in parentheses"
+  expect refusal(`"a" in body within 1 of "b"`) == "13: each `within` has to come before the `in`"
+  expect refusal(`"a" in body unless within 1 of "b"`)
+    == "13: each `unless` has to come before the `in`"
+}

@@ -2,14 +2,20 @@
 
 import ./phrases { Term }
 import ./places { Places }
+import ./scopes { Scope }
 import ./spans { Reach, Span }
 
 // Matches a document if each clause matches somewhere in it.
 pub data Pattern { clauses: List<Clause> } where not clauses.is_empty()
 
-// Matches at each place of one of `terms`, its anchor, that has all of `needs` in reach and none of
-// `negators`.
-pub data Clause { terms: List<Term>, needs: List<Neighbor> = [], negators: List<Neighbor> = [] }
+// Matches at each place of one of `terms`, its anchor, that's in `scope` and has all of `needs` in
+// reach and none of `negators`. Those are in the anchor's sentence, and so in its section.
+pub data Clause {
+  terms: List<Term>,
+  needs: List<Neighbor> = [],
+  negators: List<Neighbor> = [],
+  scope: Scope = :unskipped,
+}
 
 // Any one of these terms, within reach of an anchor.
 pub data Neighbor { terms: List<Term>, reach: Reach }
@@ -45,7 +51,9 @@ pub spec fn Neighbor.is_nearest_at(self, places: Places, anchor: Span, span: Spa
 
 // Whether the clause would match at the anchor if it had no negators.
 pub spec fn Clause.fits(self, places: Places, anchor: Span) -> Bool {
-  places.has_any(@terms, anchor) and every need in @needs { need.is_near(places, anchor) }
+  places.layout.is_in(@scope, anchor.sentence)
+    and places.has_any(@terms, anchor)
+    and every need in @needs { need.is_near(places, anchor) }
 }
 
 pub spec fn Clause.is_negated(self, places: Places, anchor: Span) -> Bool {
@@ -200,6 +208,8 @@ fn Clause.check(self, places: Places, cap: Cap?) -> Outcome? {
     invariant every found in negated.matches {
       @explains(places, found) and found.negated_by is not none
     }
+
+    if not places.layout.is_in(@scope, anchor.sentence) { continue }
 
     found = @match_at(places, anchor) else continue
     if found.negated_by is none { standing.add(found, cap) } else { negated.add(found, cap) }

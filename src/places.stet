@@ -1,12 +1,18 @@
 // Where each term was found in one document, arranged for finding the nearest one quickly.
 
+import ./outline { Outline }
 import ./phrases { FoundPhrase, Term, is_among }
+import ./scopes { Layout }
 import ./spans { Reach, Span }
 import ./windows { Window, has_an_end_in, windows_around }
 
 // A term's places are those of its groups. Terms that share a phrase can share the group that has
 // its places, so that a word which is in many lists isn't kept again for each.
-pub type Places { groups: List<SortedSpans>, of_term: Map<Term, List<GroupId>> }
+pub type Places {
+  pub readonly layout: Layout,
+  groups: List<SortedSpans>,
+  of_term: Map<Term, List<GroupId>>,
+}
   claim every _, ids in @of_term {
     not ids.is_empty() and every id in ids { id < @groups.size }
   }
@@ -62,12 +68,13 @@ spec fn rising(spans: [Span]) -> List<Span> {
   others.filter(span => span < last) + [last] + others.filter(span => last < span)
 }
 
-pub fn Places.new(phrases: [FoundPhrase]) -> Places {
+pub fn Places.new(phrases: [FoundPhrase], layout: Layout = Layout.new(Outline.new())) -> Places {
+  claim identical(result.layout, layout)
   claim every term: Term {
     every span: Span { result.has(term, span) == is_among(phrases, term, span) }
   }
 
-  var places = Places { groups: [], of_term: Map() }
+  var places = Places { layout, groups: [], of_term: Map() }
   merged = spans_by_owners(phrases)
   for terms, spans in merged {
     invariant every term: Term {

@@ -1,7 +1,8 @@
 // Reads a rule file:
 //
-//     file      = (list | category | exclusive)*
+//     file      = (list | sections | category | exclusive)*
 //     list      = "list" NAME "=" term ("," term)*
+//     sections  = "sections" NAME ("," NAME)*
 //     category  = "category" NAME ("priority" NUMBER)? "{" (rule | category | exclusive)* "}"
 //     rule      = "match" pattern ("weight" NUMBER)? | "veto" pattern
 //     exclusive = "exclusive" PATH ("," PATH)+
@@ -79,8 +80,10 @@ fn Draft.read_statement(edit self, edit input: Scanner) {
     }
   } else if eat_keyword(edit input, "list") {
     @vocabulary.read_list(edit input)
+  } else if eat_keyword(edit input, "sections") {
+    @vocabulary.read_sections(edit input)
   } else {
-    fail input.error_at(start, "expected `list`, `category` or `exclusive`")
+    fail input.error_at(start, "expected `list`, `sections`, `category` or `exclusive`")
   }
 }
 

@@ -48,7 +48,7 @@ test "a phrase can't contain any kind of line break" {
 }
 
 test "a statement in the wrong place is refused" {
-  expect refusal(`match "a"`) == "1:1: expected `list`, `category` or `exclusive`"
+  expect refusal(`match "a"`) == "1:1: expected `list`, `sections`, `category` or `exclusive`"
   expect refusal("category a \{\n  veto \"a\" weight 2 }")
     == "2:12: expected `match`, `veto`, `category`, `exclusive` or `}`"
 
@@ -73,4 +73,16 @@ test "an exclusive names different categories, from where it stands" {
 
   expect refusal("{tree}\nexclusive a, a/x")
     == "2:11: this `exclusive` is circular: a/x and its parent would each have to be decided first"
+}
+
+test "a section is declared outside any category, before it's used, and as often as you like" {
+  rule = `category a { match "x" in notes }`
+  expect refusal("sections title, notes, body sections notes {rule}") == "accepted"
+  expect refusal("{rule} sections notes") == "1:27: no section named notes is declared before this"
+  expect refusal(`category a { match "x" in subjet }`)
+    == "1:27: no section named subjet is declared before this"
+
+  expect refusal(`sections title,`) == "1:16: expected a name for the section"
+  expect refusal(`category a { sections notes }`)
+    == "1:14: expected `match`, `veto`, `category`, `exclusive` or `}`"
 }

@@ -32,3 +32,6 @@ pub fn Sections.section_of(self, sentence: Size) -> Str {
 
   @outline.section_of(sentence)
 }
+
+// This isn't a method, since a public type's methods are part of the package's interface.
+pub fn outline_of(sections: Sections) -> Outline { sections.outline }

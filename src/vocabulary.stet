@@ -1,6 +1,7 @@
-// Reads phrases and synonym lists, and gives each a term.
+// Reads phrases and synonym lists, and gives each a term. It also knows the names of sections.
 
 import scan { Scanner }
+import ./outline
 import ./phrases { PhraseTable, Term }
 import ./syntax
 import ./tokens
@@ -15,11 +16,19 @@ pub type Vocabulary {
   split: fn(Str) -> List<List<Text>>,
   phrases: Map<Phrase, Term>,
   lists: Map<Text, SynonymList>,
+  sections: Set<Text>,
 }
 
 // `split` has to split a phrase into the same tokens that it would have in a document.
 pub fn Vocabulary.new(take split: fn(Str) -> List<List<Text>>) -> Vocabulary {
-  Vocabulary { table: PhraseTable.new(), split, phrases: Map(), lists: Map() }
+  sections: List<Text> = [outline.subject, outline.body, outline.quoted, outline.signature]
+  Vocabulary {
+    table: PhraseTable.new(),
+    split,
+    phrases: Map(),
+    lists: Map(),
+    sections: Set.of(sections),
+  }
 }
 
 // Reads what follows the keyword in `list refund = "refund", "money back", other_list`.
@@ -91,4 +100,27 @@ fn Vocabulary.eat_phrase(self, edit input: Scanner) -> Phrase? {
     else =>
       fail input.error_at(start, "a sentence ends inside this phrase, so it could never match")
   }
+}
+
+// Reads what follows the keyword in `sections title, notes`.
+pub fn Vocabulary.read_sections(edit self, edit input: Scanner) {
+  claim if succeeds { input.remaining() <= (old input).remaining() }
+
+  loop {
+    @sections.add(syntax.expect_name(edit input, "a name for the section"))
+    if not input.eat_token(",") { break }
+  }
+}
+
+// An unknown name is refused, since a slip in one would silently change where rules look.
+pub fn Vocabulary.expect_section(self, edit input: Scanner) -> Text {
+  claim if succeeds { input.remaining() <= (old input).remaining() }
+
+  start = syntax.next_offset(edit input)
+  name = syntax.expect_name(edit input, "the name of a section")
+  if not @sections.has(name) {
+    fail input.error_at(start, "no section named {name} is declared before this")
+  }
+
+  name
 }

@@ -1,0 +1,50 @@
+// Where rules look, in a document that has sections.
+
+import tagrules { Document, Report, Sections, Span, Tagger }
+
+const nothing = Report { tags: [], near_misses: [] }
+
+// Each section is a name and a text, which is split as a caller's own tokenizer might.
+fn tag(rules: Str, parts: [(Str, Str)]) -> Report {
+  var sections = Sections.new()
+  for (name, text) in parts { sections.add(name, Document(text).sentences) }
+  Tagger.parse(rules).tag_sections(sections)
+}
+
+fn first_token(sentence: Size) -> Span { Span { sentence, start: 0, end: 1 } }
+
+fn spans(report: Report) -> List<Span> {
+  report.tags[0].evidence[0].matches.map(found => found.span)
+}
+
+test "a part with an `in` looks only there, and one with none looks everywhere" {
+  parts = [("subject", "x"), ("Abstract 1", "x"), ("body", "x"), ("subject", "x")]
+  expect spans(tag(`category a { match "x" in subject }`, parts)) == [0, 3].map(first_token)
+  expect spans(tag(`category a { match "x" in (body or subject) }`, parts))
+    == [0, 2, 3].map(first_token)
+  expect spans(tag(`category a { match "x" }`, parts)) == [0, 1, 2, 3].map(first_token)
+  expect tag(`category a { match "x" in quoted }`, parts) == nothing
+}
+
+test "a veto only blocks from where it looks" {
+  rules = `category a { match "x" veto "y" in subject }`
+  expect tag(rules, [("body", "x y"), ("Subject", "y")]).has("a")
+  expect tag(rules, [("body", "x"), ("subject", "y")]).near_misses[0].reason is :vetoed(_)
+}
+
+test "a match where a rule doesn't look neither makes a near miss nor hides one" {
+  rules = `category a { match "x" unless within 1 after "not" in body }`
+  expect tag(rules, [("quoted", "not x")]) == nothing
+  expect tag(rules, [("quoted", "x"), ("body", "not x")]).near_misses[0].reason == :negated
+}
+
+test "nothing reaches from one section to the next, even if they have the same name" {
+  parts = [(each("subject", "body"), "x"), ("body", "y")]
+  expect tag(`category a { match "x y" match "x" within 9 of "y" }`, parts) == nothing
+  expect tag(`category a { match "y" unless within 9 of "x" }`, parts).has("a")
+}
+
+test "a document that isn't in sections is all body" {
+  tagger = Tagger.parse(`category a { match "x" in body } category b { match "x" in subject }`)
+  expect tagger.tag([["x"]]).categories() == ["a"]
+}
