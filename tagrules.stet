@@ -146,10 +146,11 @@ fn Tagger.places_in(self, sentences: [List<Text>], outline: Outline) -> Places {
   // A part of a rule looks in just the sentences whose sections it covers.
   claim every scope: Scope {
     every sentence: Size {
-      result.layout.is_in(scope, sentence) == scope.covers(outline.section_of(sentence))
+      result.layout.is_in(scope, sentence)
+        == scope.covers(outline.section_of(sentence), @book.skipped)
     }
   }
 
   keys = sentences.map(sentence => sentence.map(token => tokens.word_key(token)))
-  Places.new(@book.table.find(keys), Layout.new(outline))
+  Places.new(@book.table.find(keys), Layout.new(outline, @book.skipped))
 }

@@ -68,7 +68,10 @@ spec fn rising(spans: [Span]) -> List<Span> {
   others.filter(span => span < last) + [last] + others.filter(span => last < span)
 }
 
-pub fn Places.new(phrases: [FoundPhrase], layout: Layout = Layout.new(Outline.new())) -> Places {
+pub fn Places.new(
+  phrases: [FoundPhrase],
+  layout: Layout = Layout.new(Outline.new(), Set()),
+) -> Places {
   claim identical(result.layout, layout)
   claim every term: Term {
     every span: Span { result.has(term, span) == is_among(phrases, term, span) }

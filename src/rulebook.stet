@@ -1,8 +1,9 @@
 // Reads a rule file:
 //
-//     file      = (list | sections | category | exclusive)*
+//     file      = (list | sections | skip | category | exclusive)*
 //     list      = "list" NAME "=" term ("," term)*
 //     sections  = "sections" NAME ("," NAME)*
+//     skip      = "skip" NAME ("," NAME)*
 //     category  = "category" NAME ("priority" NUMBER)? "{" (rule | category | exclusive)* "}"
 //     rule      = "match" pattern ("weight" NUMBER)? | "veto" pattern
 //     exclusive = "exclusive" PATH ("," PATH)+
@@ -23,6 +24,7 @@ pub data Rulebook {
   rules: List<Rule>,
   index: Index,
   contests: Contests,
+  skipped: Set<Text>,  // The sections where only an `in` looks.
   cap: Cap? = 100,
 } where rules.size == index.patterns.size
 
@@ -44,6 +46,7 @@ type Draft {
   rules: List<Rule> = [],
   patterns: List<Pattern> = [],
   groups: List<List<Member>> = [],
+  skipped: Set<Text> = Set(),
 }
 
 pub fn parse(file: Str, take split: fn(Str) -> List<List<Text>>) -> Rulebook {
@@ -61,6 +64,7 @@ pub fn parse(file: Str, take split: fn(Str) -> List<List<Text>>) -> Rulebook {
     rules: draft.rules,
     index: Index.new(draft.patterns),
     contests,
+    skipped: draft.skipped,
   }
 }
 
@@ -82,8 +86,19 @@ fn Draft.read_statement(edit self, edit input: Scanner) {
     @vocabulary.read_list(edit input)
   } else if eat_keyword(edit input, "sections") {
     @vocabulary.read_sections(edit input)
+  } else if eat_keyword(edit input, "skip") {
+    @read_skip(edit input)
   } else {
-    fail input.error_at(start, "expected `list`, `sections`, `category` or `exclusive`")
+    fail input.error_at(start, "expected `list`, `sections`, `skip`, `category` or `exclusive`")
+  }
+}
+
+fn Draft.read_skip(edit self, edit input: Scanner) {
+  claim if succeeds { input.remaining() <= (old input).remaining() }
+
+  loop {
+    @skipped.add(@vocabulary.expect_section(edit input))
+    if not input.eat_token(",") { break }
   }
 }
 

@@ -48,7 +48,8 @@ test "a phrase can't contain any kind of line break" {
 }
 
 test "a statement in the wrong place is refused" {
-  expect refusal(`match "a"`) == "1:1: expected `list`, `sections`, `category` or `exclusive`"
+  expect refusal(`match "a"`)
+    == "1:1: expected `list`, `sections`, `skip`, `category` or `exclusive`"
   expect refusal("category a \{\n  veto \"a\" weight 2 }")
     == "2:12: expected `match`, `veto`, `category`, `exclusive` or `}`"
 
@@ -84,5 +85,14 @@ test "a section is declared outside any category, before it's used, and as often
 
   expect refusal(`sections title,`) == "1:16: expected a name for the section"
   expect refusal(`category a { sections notes }`)
+    == "1:14: expected `match`, `veto`, `category`, `exclusive` or `}`"
+}
+
+test "a `skip` names known sections, outside any category" {
+  expect refusal(`skip Quoted`) == "1:6: no section named Quoted is declared before this"
+  expect refusal(`skip body, notes sections notes`)
+    == "1:12: no section named notes is declared before this"
+
+  expect refusal(`category a { skip quoted }`)
     == "1:14: expected `match`, `veto`, `category`, `exclusive` or `}`"
 }

@@ -6,29 +6,31 @@ pub type Scope =
   | unskipped         // It has no `in`.
   | only(List<Text>)  // These are the sections that its `in` names.
 
-pub spec fn Scope.covers(self, section: Str) -> Bool {
+pub spec fn Scope.covers(self, section: Text, skipped: Set<Text>) -> Bool {
   match self {
-    :unskipped => true
-    :only(names) => any name in names { name == section }
+    :unskipped => not skipped.has(section)
+    :only(names) => names.has(section)
   }
 }
 
-// One document's sections, as a rule file sees them.
-pub type Layout { outline: Outline }
+// One document's sections, as a rule file sees them. `is_skipped` has an entry for each.
+pub type Layout { outline: Outline, is_skipped: List<Bool> }
+  claim @is_skipped.size == @outline.names.size
 
-pub fn Layout.new(take outline: Outline) -> Layout {
+pub fn Layout.new(outline: Outline, skipped: Set<Text>) -> Layout {
   claim every scope: Scope {
     every sentence: Size {
-      result.is_in(scope, sentence) == scope.covers((old outline).section_of(sentence))
+      result.is_in(scope, sentence) == scope.covers(outline.section_of(sentence), skipped)
     }
   }
 
-  Layout { outline }
+  Layout { outline, is_skipped: outline.names.map(name => skipped.has(name)) }
 }
 
 pub fn Layout.is_in(self, scope: Scope, sentence: Size) -> Bool {
+  number = @outline.number_of(sentence)
   match scope {
-    :unskipped => true
-    :only(names) => names.any(name => name == @outline.section_of(sentence))
+    :unskipped => not @is_skipped[number]
+    :only(names) => names.has(@outline.names[number])
   }
 }

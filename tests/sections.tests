@@ -48,3 +48,28 @@ test "a document that isn't in sections is all body" {
   tagger = Tagger.parse(`category a { match "x" in body } category b { match "x" in subject }`)
   expect tagger.tag([["x"]]).categories() == ["a"]
 }
+
+test "skips add up and apply to the whole file, but an `in` can still look there" {
+  rules = `skip quoted category a { match "x" } skip signature, quoted`
+  parts = [("quoted", "x"), ("signature", "x"), ("other", "x")]
+  expect spans(tag(rules, parts)) == [first_token(2)]
+  expect spans(tag(rules.replace(`"x"`, `"x" in quoted`), parts)) == [first_token(0)]
+}
+
+test "skipping `body` skips all of a document that isn't in sections" {
+  expect Tagger.parse(`skip body category a { match "x" }`).tag([["x"]]) == nothing
+}
+
+test "each part of an `and` looks in its own sections" {
+  rules = `sections title, notes skip notes category a { match "x" in (title or notes) and "y" }`
+  report = tag(rules, [("title", "x"), ("notes", "x y"), ("abstract", "y")])
+  expect report.tags.map(found => (found.category, found.weight)) == [("a", 1)]
+  expect spans(report) == [0, 1, 2].map(first_token) and report.tags[0].evidence[0].count() == 3
+  expect tag(rules, [("title", "x"), ("notes", "x y")]) == nothing
+}
+
+test "the new keywords can still be names" {
+  expect tag(`list in = "x" category skip { match in }`, [("body", "x")]).categories() == ["skip"]
+  rules = `list in = "x" list skip = in sections in, skip skip skip category in { match in in in }`
+  expect spans(tag(rules, [("skip", "x"), ("in", "x")])) == [first_token(1)]
+}
