@@ -2,14 +2,15 @@
 // that phrases overlap and rules compete.
 
 import random { Rng }
-import tagrules { Document, Evidence, Report, Span, Tagger }
-import ./plain { Category, Clause, Near, Rule, Rules }
+import tagrules { Cap, Document, Evidence, Report, Sections, Span, Tagger }
+import ./plain { Category, Clause, Near, Rule, Rules, Sentence }
 import ./typist
 
 // Makes up rules, and writes them out as a file at the same time.
 type Author {
   rng: Rng,
   words: List<Text>,
+  sections: List<Text> = [],  // With none, the file has no `in` and no `skip`.
   text: Text = "",
   lists: List<List<Text>> = [],
   rules: Rules = Rules { categories: [], rules: [], exclusive: [] },
@@ -61,6 +62,26 @@ fn Author.neighbors(edit self, keywords: Str) -> List<Near> {
   })
 }
 
+fn Author.some_sections(edit self) -> List<Text> {
+  List.filled_by(@rng.between(1, 2), _ => @sections[@rng.below(@sections.size)])
+}
+
+fn Author.scope(edit self) -> List<Text> {
+  if @sections.is_empty() or @rng.chance(0.6) { return [] }
+
+  names = @some_sections()
+  @text.add(if names is [name] { " in {name}" } else { " in ({names.join(" or ")})" })
+  names
+}
+
+fn Author.maybe_skip(edit self) {
+  if @sections.is_empty() or @rng.chance(0.8) { return }
+
+  names = @some_sections()
+  @text.add("skip {names.join(", ")}\n")
+  @rules.skipped.extend(names)
+}
+
 fn Author.rule(edit self, path: Str) {
   line = @text.count("\n") + 1
   weight: Int? = if @rng.chance(0.15) { none } else { @rng.between(1, 3) }
@@ -68,7 +89,12 @@ fn Author.rule(edit self, path: Str) {
   count = if @rng.chance(0.8) { 1 } else { 2 }
   clauses = List.filled_by(count, at => {
     if at > 0 { @text.add("\n  and ") }
-    Clause { phrases: @choice(), within: @neighbors("within"), unless: @neighbors("unless within") }
+    Clause {
+      phrases: @choice(),
+      within: @neighbors("within"),
+      unless: @neighbors("unless within"),
+      sections: @scope(),
+    }
   })
 
   if weight is some(amount) { @text.add(" weight {amount}") }
@@ -100,8 +126,13 @@ fn Author.list(edit self) {
 }
 
 fn Author.file(edit self) {
+  if not @sections.is_empty() { @text.add("sections {@sections.join(", ")}\n") }
   for _ in 0..@rng.below(3) { @list() }
-  for _ in 0..@rng.between(3, 5) { @category("", 0) }
+  for _ in 0..@rng.between(3, 5) {
+    @category("", 0)
+    @maybe_skip()
+  }
+
   paths = @rules.categories.map(category => category.path)
   for _ in 0..@rng.below(4) {
     size = @rng.between(2, 3)
@@ -158,6 +189,25 @@ fn Author.tag_text(edit self, tagger: Tagger, count: Int) -> Report {
   report
 }
 
+// Gives the tagger a document in sections, some of which are empty, or have names it doesn't know.
+fn Author.tag_sections(edit self, tagger: Tagger, count: Int) -> Report {
+  names = @sections + ["Body", "foot note"]
+  var sections = Sections.new(), meant = List<Sentence>()
+  for _ in 0..2 * count {
+    section = names[@rng.below(names.size)]
+    sentences = List.filled_by(@rng.below(3), _ => @some_words(@rng.below(9)))
+    sections.add(section, sentences)
+    meant.append(sentences.map(words => Sentence { section, words }))
+  }
+
+  caps: List<Cap?> = [1, 2, none]
+  for cap in caps {
+    expect tagger.with_cap(cap).tag_sections(sections) == plain.tag_sections(@rules, meant, cap)
+  }
+
+  tagger.tag_sections(sections)
+}
+
 // Returns all that a cap mustn't change.
 fn without_positions(take report: Report) -> Report {
   for edit tag in report.tags { keep_only_counts(edit tag.evidence) }
@@ -192,17 +242,18 @@ fn spans_in(report: Report) -> List<Span> {
   spans
 }
 
-type Input = tokens | text
+type Input = tokens | text | sections
 
 // Compares the two on one rule file and a few documents, and returns what those exercised.
 fn compare(seed: u64, input: Input) -> List<Text> {
   var rng = random.new(seed)
   words: List<Text> = match input {
-    :tokens => ["a", "b", "c", "d", "e"]
+    :tokens | :sections => ["a", "b", "c", "d", "e"]
     :text => rng.sample(typist.words(), 5)
   }
 
   var author = Author { rng, words }
+  if input == :sections { author.sections = ["subject", "body", "quoted", "notes"] }
   author.file()
   tagger = Tagger.parse(author.saved(seed)) catch error {
     expect plain.is_circular(author.rules) and error.message.contains("circular")
@@ -215,6 +266,7 @@ fn compare(seed: u64, input: Input) -> List<Text> {
     report = match input {
       :tokens => author.tag_tokens(tagger, count)
       :text => author.tag_text(tagger, count)
+      :sections => author.tag_sections(tagger, count)
     }
 
     expect author.rules.exclusive.all(group => group.count(path => report.has(path)) <= 1)
@@ -237,6 +289,10 @@ test "the whole report is what checking every rule gives" (seed: u64) { _ = comp
 
 test "ordinary text gives the report of the words that were meant" (seed: u64) {
   _ = compare(seed, :text)
+}
+
+test "each part of a rule finds what it would if the other sections had no words" (seed: u64) {
+  _ = compare(seed, :sections)
 }
 
 // Only a phrase that's common in both the rules and the document has its places shared by terms.

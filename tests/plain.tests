@@ -4,12 +4,36 @@
 import tagrules { Evidence, Match, NearMiss, Reason, Report, Span, Tag }
 
 pub data Near { distance: Int, side: Text, phrases: List<Text> }
-pub data Clause { phrases: List<Text>, within: List<Near>, unless: List<Near> }
+
+// `sections` is empty if there's no `in`.
+pub data Clause {
+  phrases: List<Text>,
+  within: List<Near>,
+  unless: List<Near>,
+  sections: List<Text>,
+}
 
 // A veto has no weight.
 pub data Rule { path: Text, line: Int, weight: Int?, clauses: List<Clause> }
 pub data Category { path: Text, priority: Int }
-pub data Rules { categories: List<Category>, rules: List<Rule>, exclusive: List<List<Text>> }
+
+pub data Rules {
+  categories: List<Category>,
+  rules: List<Rule>,
+  exclusive: List<List<Text>>,
+  skipped: List<Text> = [],
+}
+
+pub data Sentence { section: Text, words: List<Text> }
+
+// Returns the document with no words in the sections where the clause doesn't look.
+fn seen_by(clause: Clause, rules: Rules, document: [Sentence]) -> List<List<Text>> {
+  document.map(sentence => {
+    is_named = clause.sections.has(sentence.section)
+    is_implied = clause.sections.is_empty() and not rules.skipped.has(sentence.section)
+    if is_named or is_implied { sentence.words } else { [] }
+  })
+}
 
 fn places(phrases: [Text], document: [List<Text>]) -> List<Span> {
   var spans = List<Span>()
@@ -53,10 +77,10 @@ data Hit { rule: Rule, evidence: Evidence }
 // The rules that matched, by kind.
 data Hits { supports: List<Hit> = [], vetoes: List<Hit> = [], negated: List<Hit> = [] }
 
-fn check_every_rule(rules: Rules, document: [List<Text>], cap: Int?) -> Hits {
+fn check_every_rule(rules: Rules, document: [Sentence], cap: Int?) -> Hits {
   var hits = Hits {}
   for rule in rules.rules {
-    by_clause = rule.clauses.map(clause => matches(clause, document))
+    by_clause = rule.clauses.map(clause => matches(clause, seen_by(clause, rules, document)))
     if by_clause.any(found => found.is_empty()) { continue }
 
     all = by_clause.flat_map(found => found)
@@ -112,6 +136,10 @@ fn is_assigned(rules: Rules, hits: Hits, path: Text) -> Bool {
 fn evidence_in(hits: [Hit]) -> List<Evidence> { hits.map(hit => hit.evidence) }
 
 pub fn tag(rules: Rules, document: [List<Text>], cap: Int?) -> Report {
+  tag_sections(rules, document.map(words => Sentence { section: "body", words }), cap)
+}
+
+pub fn tag_sections(rules: Rules, document: [Sentence], cap: Int?) -> Report {
   hits = check_every_rule(rules, document, cap)
   var tags = List<Tag>(), near_misses = List<NearMiss>()
   for category in rules.categories.map(each_one => each_one.path) {
