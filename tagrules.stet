@@ -19,11 +19,13 @@ import ./src/report
 import ./src/report_spec { are_in_order, assigns, has_right_near_misses, has_right_tags }
 import ./src/rulebook { Rulebook }
 import ./src/scopes { Layout, Scope }
+import ./src/sectioned
 import ./src/sections { outline_of }
 import ./src/spans
 import ./src/tokens
 
 pub type Document = tokens.Document
+pub type SectionedDocument = sectioned.SectionedDocument
 pub type Sections = sections.Sections
 pub type Span = spans.Span
 pub type Match = patterns.Match

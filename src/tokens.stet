@@ -1,6 +1,7 @@
 // Splits ordinary text into sentences of tokens, and says when two tokens are the same word.
 
 import unicode
+import ./outline
 import ./spans { Span }
 import ./words
 
@@ -11,10 +12,20 @@ pub type Document {
   offsets: List<List<Size>>,
 }
   // Each token is in the text at its offset.
-  claim @offsets.size == @sentences.size and every number, sentence in @sentences {
-    @offsets[number].size == sentence.size
-      and every at, token in sentence { appears_at(@text, token, @offsets[number][at]) }
-  }
+  claim @offsets.size == @sentences.size
+    and every number, sentence in @sentences { are_at(@text, sentence, @offsets[number]) }
+
+// The same, apart from the text.
+pub data Tokens { sentences: List<List<Text>> = [], offsets: List<List<Size>> = [] }
+
+pub spec fn are_at(text: Str, tokens: [Text], offsets: [Size]) -> Bool {
+  offsets.size == tokens.size and every at, token in tokens { appears_at(text, token, offsets[at]) }
+}
+
+pub spec fn Tokens.are_in(self, text: Str) -> Bool {
+  @offsets.size == @sentences.size
+    and every number, sentence in @sentences { are_at(text, sentence, @offsets[number]) }
+}
 
 // The periods, question marks and the like of every script, as the first and last of each range.
 const terminals = unicode.property_ranges("Sentence_Terminal") else panic("Unicode lists these")
@@ -30,11 +41,18 @@ const meaningful_marks = "#%&@"
 pub fn Document.new(text: Str) -> Document {
   claim result.text == text
 
-  var document = Document { text, sentences: [], offsets: [] }
+  Tokens { sentences, offsets } = Tokens.new(text)
+  Document { text, sentences, offsets }
+}
+
+pub fn Tokens.new(text: Str) -> Tokens {
+  claim result.are_in(text)
+
+  var found = Tokens {}
   var offset: Size = 0, starts_sentence = true, is_line_blank = true
   pieces = words.pieces(text)
   for at, piece in pieces {
-    invariant document.text == text and offset == words.joined(pieces[..at]).size
+    invariant found.are_in(text) and offset == words.joined(pieces[..at]).size
 
     prove appears_at(text, piece, offset)
     if starts_with_one_of(piece, line_breaks) {
@@ -43,7 +61,7 @@ pub fn Document.new(text: Str) -> Document {
     } else if piece.chars.first() is some(first) and ends_sentence(first) {
       starts_sentence = true
     } else if piece.chars.any(is_token_char) {
-      document.push(piece, offset, starts_sentence)
+      found.push(piece, offset, starts_sentence)
       starts_sentence = false
       is_line_blank = false
     }
@@ -51,15 +69,12 @@ pub fn Document.new(text: Str) -> Document {
     offset += piece.size
   }
 
-  document
+  found
 }
 
 pub fn split(text: Str) -> List<List<Text>> { Document.new(text).sentences }
 
-fn Document.push(edit self, token: Str, offset: Size, starts_sentence: Bool) {
-  proved require appears_at(@text, token, offset)
-  claim @text == old @text
-
+fn Tokens.push(edit self, token: Str, offset: Size, starts_sentence: Bool) {
   if starts_sentence {
     @sentences.push([])
     @offsets.push([])
@@ -98,8 +113,19 @@ pub fn Document.byte_range(self, span: Span) -> (Size, Size) {
   spec last = @sentences[span.sentence][span.end - 1]
   claim appears_at(@text, first, result.0) and appears_at(@text, last, result.1 - last.size)
 
-  offsets = @offsets[span.sentence]
-  (offsets[span.start], offsets[span.end - 1] + @sentences[span.sentence][span.end - 1].size)
+  bytes_of(span, @sentences[span.sentence], @offsets[span.sentence])
+}
+
+// Returns the bytes of a span, given its sentence's tokens and their offsets.
+pub fn bytes_of(span: Span, tokens: [Text], offsets: [Size]) -> (Size, Size) {
+  (offsets[span.start], offsets[span.end - 1] + tokens[span.end - 1].size)
+}
+
+// Returns the name of the section that a sentence is in. A Document is all `body`.
+pub fn Document.section_of(self, sentence: Size) -> Str {
+  require sentence < @sentences.size
+
+  outline.body
 }
 
 // Returns a span of this document as it was written, with any punctuation between its tokens.

@@ -1,14 +1,21 @@
 // Where rules look, in a document that has sections.
 
-import tagrules { Document, Report, Sections, Span, Tagger }
+import tagrules { Document, Report, SectionedDocument, Sections, Span, Tagger }
 
 const nothing = Report { tags: [], near_misses: [] }
 
-// Each section is a name and a text, which is split as a caller's own tokenizer might.
+// Each section is a name and a text. The report has to be the same from a caller's own tokens.
 fn tag(rules: Str, parts: [(Str, Str)]) -> Report {
-  var sections = Sections.new()
-  for (name, text) in parts { sections.add(name, Document(text).sentences) }
-  Tagger.parse(rules).tag_sections(sections)
+  var document = SectionedDocument.new(), own_tokens = Sections.new()
+  for (name, text) in parts {
+    document.add(name, text)
+    own_tokens.add(name, [text.words().map(word => Text(word))])
+  }
+
+  tagger = Tagger.parse(rules)
+  report = tagger.tag_sections(document.sections)
+  expect tagger.tag_sections(own_tokens) == report
+  report
 }
 
 fn first_token(sentence: Size) -> Span { Span { sentence, start: 0, end: 1 } }
@@ -46,7 +53,8 @@ test "nothing reaches from one section to the next, even if they have the same n
 
 test "a document that isn't in sections is all body" {
   tagger = Tagger.parse(`category a { match "x" in body } category b { match "x" in subject }`)
-  expect tagger.tag([["x"]]).categories() == ["a"]
+  document = Document("x")
+  expect tagger.tag(document.sentences).categories() == ["a"] and document.section_of(0) == "body"
 }
 
 test "skips add up and apply to the whole file, but an `in` can still look there" {

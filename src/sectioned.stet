@@ -1,0 +1,67 @@
+// A document in named sections, given as text.
+
+import ./sections { Sections }
+import ./spans { Span }
+import ./tokens { Tokens, are_at }
+
+// This isn't a Document, whose `sentences` could be passed to `tag`, which would silently take them
+// all for body. Each sentence has a position in `texts`, and the byte offsets of its tokens there.
+pub type SectionedDocument {
+  pub readonly sections: Sections,
+  texts: List<Text>,
+  sources: List<Size>,
+  offsets: List<List<Size>>,
+}
+  // Each token is at its offset, in the text that it came from.
+  claim @sources.size == @sections.sentences.size
+    and @offsets.size == @sources.size
+    and every number, sentence in @sections.sentences {
+      @sources[number] < @texts.size
+        and are_at(@texts[@sources[number]], sentence, @offsets[number])
+    }
+
+// Returns a document that has no sections yet.
+pub fn SectionedDocument.new() -> SectionedDocument {
+  SectionedDocument { sections: Sections.new(), texts: [], sources: [], offsets: [] }
+}
+
+// Adds a section at the end, split as a Document is. Any name will do, and may repeat.
+pub fn SectionedDocument.add(edit self, name: Str, text: Str) {
+  @texts.push(text)
+  @add_tokens(name, Tokens.new(text))
+}
+
+// Adds a section whose tokens are in the latest text.
+fn SectionedDocument.add_tokens(edit self, name: Str, take found: Tokens) {
+  proved require @texts.last() is some(text) and found.are_in(text)
+
+  @sources.grow_by(found.sentences.size, @texts.size - 1)
+  @offsets.append(take found.offsets)
+  @sections.add(name, take found.sentences)
+}
+
+// Returns the name of the section that a sentence is in.
+pub fn SectionedDocument.section_of(self, sentence: Size) -> Str { @sections.section_of(sentence) }
+
+// Returns the whole of the text that the caller gave, which a sentence came from.
+pub fn SectionedDocument.text_of(self, sentence: Size) -> Str { @texts[@sources[sentence]] }
+
+// Returns where a span of this document starts and ends in `text_of(span.sentence)`, in bytes.
+pub fn SectionedDocument.byte_range(self, span: Span) -> (Size, Size) {
+  require span.sentence < @sections.sentences.size
+  require span.end <= @sections.sentences[span.sentence].size
+
+  // The range starts with the span's first token, and ends with its last.
+  spec text = @text_of(span.sentence)
+  spec first = @sections.sentences[span.sentence][span.start]
+  spec last = @sections.sentences[span.sentence][span.end - 1]
+  claim appears_at(text, first, result.0) and appears_at(text, last, result.1 - last.size)
+
+  tokens.bytes_of(span, @sections.sentences[span.sentence], @offsets[span.sentence])
+}
+
+// Returns a span of this document as it was written, with whatever is between its tokens.
+pub fn SectionedDocument.quote(self, span: Span) -> Str {
+  (start, end) = @byte_range(span)
+  @text_of(span.sentence)[start..end]
+}
