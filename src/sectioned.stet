@@ -1,5 +1,7 @@
 // A document in named sections, given as text.
 
+import ./mail
+import ./outline
 import ./sections { Sections }
 import ./spans { Span }
 import ./tokens { Tokens, are_at }
@@ -25,6 +27,19 @@ pub fn SectionedDocument.new() -> SectionedDocument {
   SectionedDocument { sections: Sections.new(), texts: [], sources: [], offsets: [] }
 }
 
+// Returns a mail as its `subject`, and then the `body`, `quoted` and `signature` parts of its
+// plain-text message. README.md says how those are told apart.
+pub fn SectionedDocument.mail(subject: Str, message: Str) -> SectionedDocument {
+  var document = SectionedDocument.new()
+  document.add(outline.subject, subject)
+  document.texts.push(message)
+  for block in mail.blocks_of(message) {
+    document.add_tokens(block.section, Tokens.within(message, block.lines))
+  }
+
+  document
+}
+
 // Adds a section at the end, split as a Document is. Any name will do, and may repeat.
 pub fn SectionedDocument.add(edit self, name: Str, text: Str) {
   @texts.push(text)
@@ -43,7 +58,8 @@ fn SectionedDocument.add_tokens(edit self, name: Str, take found: Tokens) {
 // Returns the name of the section that a sentence is in.
 pub fn SectionedDocument.section_of(self, sentence: Size) -> Str { @sections.section_of(sentence) }
 
-// Returns the whole of the text that the caller gave, which a sentence came from.
+// Returns the text that a sentence came from, as the caller gave it. For a mail, that's the subject
+// or the whole message.
 pub fn SectionedDocument.text_of(self, sentence: Size) -> Str { @texts[@sources[sentence]] }
 
 // Returns where a span of this document starts and ends in `text_of(span.sentence)`, in bytes.

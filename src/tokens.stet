@@ -18,6 +18,9 @@ pub type Document {
 // The same, apart from the text.
 pub data Tokens { sentences: List<List<Text>> = [], offsets: List<List<Size>> = [] }
 
+// The bytes `start..end` of a text.
+pub data Stretch { start: Size, end: Size }
+
 pub spec fn are_at(text: Str, tokens: [Text], offsets: [Size]) -> Bool {
   offsets.size == tokens.size and every at, token in tokens { appears_at(text, token, offsets[at]) }
 }
@@ -48,25 +51,36 @@ pub fn Document.new(text: Str) -> Document {
 pub fn Tokens.new(text: Str) -> Tokens {
   claim result.are_in(text)
 
-  var found = Tokens {}
-  var offset: Size = 0, starts_sentence = true, is_line_blank = true
-  pieces = words.pieces(text)
-  for at, piece in pieces {
-    invariant found.are_in(text) and offset == words.joined(pieces[..at]).size
+  Tokens.within(text, [Stretch { start: 0, end: text.size }])
+}
 
-    prove appears_at(text, piece, offset)
-    if starts_with_one_of(piece, line_breaks) {
-      starts_sentence = starts_sentence or is_line_blank
-      is_line_blank = true
-    } else if piece.chars.first() is some(first) and ends_sentence(first) {
-      starts_sentence = true
-    } else if piece.chars.any(is_token_char) {
-      found.push(piece, offset, starts_sentence)
-      starts_sentence = false
-      is_line_blank = false
+// Reads only these stretches of a text. A sentence can run on from one to the next.
+pub fn Tokens.within(text: Str, stretches: [Stretch]) -> Tokens {
+  claim result.are_in(text)
+
+  var found = Tokens {}, starts_sentence = true, is_line_blank = true
+  for stretch in stretches {
+    invariant found.are_in(text)
+
+    var offset = stretch.start
+    pieces = words.pieces(text[stretch.start..stretch.end])
+    for at, piece in pieces {
+      invariant found.are_in(text) and offset == stretch.start + words.joined(pieces[..at]).size
+
+      prove appears_at(text, piece, offset)
+      if starts_with_one_of(piece, line_breaks) {
+        starts_sentence = starts_sentence or is_line_blank
+        is_line_blank = true
+      } else if piece.chars.first() is some(first) and ends_sentence(first) {
+        starts_sentence = true
+      } else if piece.chars.any(is_token_char) {
+        found.push(piece, offset, starts_sentence)
+        starts_sentence = false
+        is_line_blank = false
+      }
+
+      offset += piece.size
     }
-
-    offset += piece.size
   }
 
   found
