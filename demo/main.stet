@@ -1,7 +1,7 @@
 // Tags support tickets by the rules in support.rules, and says why. Each argument is a ticket, and
-// with no arguments it tags a few samples.
+// with no arguments it tags a few samples. `--mail SUBJECT MESSAGE` tags a mail instead.
 
-import tagrules { Document, Evidence, Reason, Tagger }
+import tagrules { Evidence, Reason, SectionedDocument, Tagger }
 
 const rules: Str = embed "support.rules"
 
@@ -11,17 +11,38 @@ const samples: List<Text> = [
   "Is the site down for scheduled maintenance?",
 ]
 
-fn main() {
+fn main() -> u8 { run(Env.args().map(argument => argument.utf8_lossy())) }
+
+fn run(given: [Text]) -> u8 {
   tagger = Tagger.parse(rules)
-  given = Env.args().map(argument => argument.utf8_lossy())
-  for ticket in (if given.is_empty() { samples } else { given }) { explain(tagger, ticket) }
+  match given {
+    ["--mail", subject, message] => {
+      Console.print("Subject: {subject}\n{message}")
+      explain(tagger, SectionedDocument.mail(subject, message))
+    }
+    ["--mail", ..] => {
+      Log.line("usage: demo --mail SUBJECT MESSAGE")
+      return 2
+    }
+    else => {
+      for ticket in (if given.is_empty() { samples } else { given }) {
+        Console.print(ticket)
+        explain(tagger, all_body(ticket))
+      }
+    }
+  }
+
+  0
 }
 
-fn explain(tagger: Tagger, ticket: Str) {
-  document = Document(ticket)
-  report = tagger.tag(document.sentences)
+fn all_body(ticket: Str) -> SectionedDocument {
+  var document = SectionedDocument.new()
+  document.add("body", ticket)
+  document
+}
 
-  Console.print(ticket)
+fn explain(tagger: Tagger, document: SectionedDocument) {
+  report = tagger.tag_sections(document.sections)
   for tag in report.tags {
     Console.print("  {tag.category}, weight {tag.weight}: {quotes(document, tag.evidence)}")
   }
@@ -33,18 +54,18 @@ fn explain(tagger: Tagger, ticket: Str) {
   }
 }
 
-fn why(document: Document, reason: Reason) -> Text {
+fn why(document: SectionedDocument, reason: Reason) -> Text {
   if reason is :vetoed(vetoes) { "vetoed by {quotes(document, vetoes)}" } else { "{reason}" }
 }
 
-fn quotes(document: Document, evidence: [Evidence]) -> Text {
+fn quotes(document: SectionedDocument, evidence: [Evidence]) -> Text {
   var parts = List<Text>()
   for rule in evidence {
     for found in rule.matches {
       var part = "\"{document.quote(found.span)}\""
       for span in found.nearby { part.add(" near \"{document.quote(span)}\"") }
       if found.negated_by is some(span) { part.add(" but \"{document.quote(span)}\"") }
-      parts.push("{part} (line {rule.line})")
+      parts.push("{part} in {document.section_of(found.span.sentence)} (line {rule.line})")
     }
 
     if rule.left_out > 0 { parts.push("{rule.left_out} more (line {rule.line})") }

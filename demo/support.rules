@@ -23,3 +23,6 @@ category outage {
   match ("down" or "not loading") within 3 after service unless within 2 after negation
   veto "scheduled maintenance"
 }
+
+# In a mail, only what the sender has just written counts.
+skip quoted, signature
