@@ -1,7 +1,7 @@
 // Tags a mail that repeats one word, by rules or lists that all share that word, and checks how
 // much memory the process took.
 
-import tagrules { Document, Evidence, NearMiss, Report, Span, Tag, Tagger }
+import tagrules { Document, Evidence, NearMiss, Report, SectionedDocument, Span, Tag, Tagger }
 import unix
 
 const category_count = 200
@@ -75,4 +75,14 @@ fn main() {
 
   assigned = tag(negators, "{flood}. {numbered("vN")}")
   check("those lists in 200 tags", are_all_assigned(assigned.tags) and assigned.near_misses == [])
+
+  // No two categories look in the same sections.
+  scoped = numbered("sections sN")
+    + numbered(` category cN { match "wN" veto "unsubscribe" in (sN or quoted) }`)
+
+  mail = SectionedDocument.mail("", "> unsubscribe\nunsubscribe\n".repeat(40_000))
+  check(
+    "those vetoes in a mail's sections",
+    Tagger.parse(scoped).tag_sections(mail.sections) == nothing,
+  )
 }

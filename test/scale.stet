@@ -1,7 +1,7 @@
 // Tags large documents with a large rule file. Each step should take well under a second in an
 // optimized build, and would take a minute or more if it were quadratic.
 
-import tagrules { Document, Tagger }
+import tagrules { Document, SectionedDocument, Tagger }
 
 const rule_count = 50_000
 const list_size = 5_000
@@ -41,6 +41,24 @@ fn overlapping_lists() -> Text {
   }
 
   text + `category last { match "x" within 1 after products }`
+}
+
+// Each message is about 1 MB, and is followed by the only line that the rule looks at.
+fn check_long_mail() {
+  tagger = Tagger.parse(`skip quoted, signature category a { match "x" }`)
+  messages: List<(Text, Text)> = [
+    ("a million empty lines", "x wrote:{"\n".repeat(1_000_000)}>"),
+    ("a million signs on one line", ">".repeat(1_000_000) + "x"),
+    ("a new section on every line", "--\nx\nx wrote:\n>x\n>>x\n".repeat(50_000)),
+  ]
+
+  for (what, message) in messages {
+    start = Clock.monotonic()
+    mail = SectionedDocument.mail("", "{message}\nx")
+    evidence = tagger.tag_sections(mail.sections).tags[0].evidence[0]
+    is_last = mail.byte_range(evidence.matches[0].span) == (message.size + 1, message.size + 2)
+    check("a mail with {what}", evidence.count() == 1 and is_last, start)
+  }
 }
 
 fn main() {
@@ -89,4 +107,6 @@ fn main() {
     tags.size == list_size + 1 and tags[list_size].evidence[0].count() == 8 * list_size,
     start,
   )
+
+  check_long_mail()
 }
