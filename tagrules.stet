@@ -23,6 +23,7 @@ import ./src/sectioned
 import ./src/sections { outline_of }
 import ./src/spans
 import ./src/tokens
+import ./src/unseen { finds_the_same, looks_in }
 
 pub type Document = tokens.Document
 pub type SectionedDocument = sectioned.SectionedDocument
@@ -130,6 +131,28 @@ pub fn Tagger.tag_sections(self, document: Sections) -> Report {
   claim are_in_order(book, result.near_misses.map(miss => miss.category))
 
   report.build(@book, @places_in(document.sentences, outline_of(document)))
+}
+
+// Words in a section where a rule doesn't look never change what that rule finds.
+pub proof fn other_sections_change_nothing(tagger: Tagger, a: Sections, b: Sections, rule: Size) {
+  require rule < tagger.book.rules.size and a.sentences.size == b.sentences.size
+  require every number, sentence in a.sentences {
+    section = a.section_of(number)
+    b.section_of(number) == section
+      and if looks_in(tagger.book, rule, section) { b.sentences[number] == sentence }
+  }
+
+  claim if tagger.places_in(a.sentences, outline_of(a)) returns in_a {
+    if tagger.places_in(b.sentences, outline_of(b)) returns in_b {
+      finds_the_same(tagger.book, rule, in_a, in_b)
+    }
+  }
+
+  if tagger.places_in(a.sentences, outline_of(a)) returns in_a {
+    if tagger.places_in(b.sentences, outline_of(b)) returns in_b {
+      unseen.rule_is_unchanged(tagger.book, rule, in_a, in_b)
+    }
+  }
 }
 
 fn Tagger.places_in(self, sentences: [List<Text>], outline: Outline) -> Places {

@@ -49,9 +49,16 @@ pub spec fn Neighbor.is_nearest_at(self, places: Places, anchor: Span, span: Spa
   }
 }
 
+// Whether a span is in a section where the clause looks.
+pub spec fn Clause.looks_at(self, places: Places, span: Span) -> Bool {
+  opaque
+
+  places.layout.is_in(@scope, span.sentence)
+}
+
 // Whether the clause would match at the anchor if it had no negators.
 pub spec fn Clause.fits(self, places: Places, anchor: Span) -> Bool {
-  places.layout.is_in(@scope, anchor.sentence)
+  @looks_at(places, anchor)
     and places.has_any(@terms, anchor)
     and every need in @needs { need.is_near(places, anchor) }
 }

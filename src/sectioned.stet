@@ -4,7 +4,7 @@ import ./mail
 import ./outline
 import ./sections { Sections }
 import ./spans { Span }
-import ./tokens { Tokens, are_at }
+import ./tokens { Document, Tokens, are_at }
 
 // This isn't a Document, whose `sentences` could be passed to `tag`, which would silently take them
 // all for body. Each sentence has a position in `texts`, and the byte offsets of its tokens there.
@@ -24,6 +24,8 @@ pub type SectionedDocument {
 
 // Returns a document that has no sections yet.
 pub fn SectionedDocument.new() -> SectionedDocument {
+  claim result.sections.sentences.is_empty()
+
   SectionedDocument { sections: Sections.new(), texts: [], sources: [], offsets: [] }
 }
 
@@ -42,6 +44,18 @@ pub fn SectionedDocument.mail(subject: Str, message: Str) -> SectionedDocument {
 
 // Adds a section at the end, split as a Document is. Any name will do, and may repeat.
 pub fn SectionedDocument.add(edit self, name: Str, text: Str) {
+  // The new sentences are those of this text alone, and no earlier one grows or moves.
+  spec before = (old @sections).sentences
+  claim @sections.sentences == before + Document.new(text).sentences
+  claim every number in 0..@sections.sentences.size {
+    if number < before.size {
+      @section_of(number) == (old self).section_of(number)
+        and @text_of(number) == (old self).text_of(number)
+    } else {
+      @section_of(number) == name and @text_of(number) == text
+    }
+  }
+
   @texts.push(text)
   @add_tokens(name, Tokens.new(text))
 }

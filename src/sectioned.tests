@@ -1,5 +1,3 @@
-import ./tokens { Document }
-
 test "a span is found in the text that was given for its section" {
   var document = SectionedDocument.new()
   document.add("notes", "Héllo")

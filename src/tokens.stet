@@ -42,7 +42,7 @@ const meaningful_marks = "#%&@"
 // like, whatever the case of the next word, or at a line that has no tokens. A single line break
 // doesn't end one, since mail is often wrapped.
 pub fn Document.new(text: Str) -> Document {
-  claim result.text == text
+  claim result.text == text and result.sentences == Tokens.new(text).sentences
 
   Tokens { sentences, offsets } = Tokens.new(text)
   Document { text, sentences, offsets }
