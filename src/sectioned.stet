@@ -1,10 +1,10 @@
 // A document in named sections, given as text.
 
-import ./mail
+import ./mail { Block }
 import ./outline
 import ./sections { Sections }
 import ./spans { Span }
-import ./tokens { Document, Tokens, are_at }
+import ./tokens { Document, Tokens, are_at, are_within }
 
 // This isn't a Document, whose `sentences` could be passed to `tag`, which would silently take them
 // all for body. Each sentence has a position in `texts`, and the byte offsets of its tokens there.
@@ -32,14 +32,46 @@ pub fn SectionedDocument.new() -> SectionedDocument {
 // Returns a mail as its `subject`, and then the `body`, `quoted` and `signature` parts of its
 // plain-text message. README.md says how those are told apart.
 pub fn SectionedDocument.mail(subject: Str, message: Str) -> SectionedDocument {
+  // The subject's sentences come first. Each later one is all from one block, and in its section.
+  spec first = Document.new(subject).sentences
+  claim first.is_prefix_of(result.sections.sentences)
+  claim every number in 0..result.sections.sentences.size {
+    if number < first.size {
+      result.section_of(number) == outline.subject and result.text_of(number) == subject
+    } else {
+      result.text_of(number) == message
+        and any block in mail.blocks_of(message) { result.is_from(number, block) }
+    }
+  }
+
   var document = SectionedDocument.new()
   document.add(outline.subject, subject)
   document.texts.push(message)
-  for block in mail.blocks_of(message) {
+  blocks = mail.blocks_of(message)
+  for block in blocks {
+    invariant document.texts.size == 2
+      and document.texts[0] == subject
+      and document.texts[1] == message
+    invariant first.is_prefix_of(document.sections.sentences)
+    invariant every number in 0..document.sections.sentences.size {
+      if number < first.size {
+        document.section_of(number) == outline.subject and document.text_of(number) == subject
+      } else {
+        document.text_of(number) == message
+          and any done in blocks { document.is_from(number, done) }
+      }
+    }
+
     document.add_tokens(block.section, Tokens.within(message, block.lines))
   }
 
   document
+}
+
+spec fn SectionedDocument.is_from(self, sentence: Size, block: Block) -> Bool {
+  sentence < @offsets.size
+    and @section_of(sentence) == block.section
+    and are_within(block.lines, @sections.sentences[sentence], @offsets[sentence])
 }
 
 // Adds a section at the end, split as a Document is. Any name will do, and may repeat.

@@ -34,4 +34,10 @@ pub fn Sections.section_of(self, sentence: Size) -> Str {
 }
 
 // This isn't a method, since a public type's methods are part of the package's interface.
-pub fn outline_of(sections: Sections) -> Outline { sections.outline }
+pub fn outline_of(sections: Sections) -> Outline {
+  claim every number in 0..sections.sentences.size {
+    result.section_of(number) == sections.section_of(number)
+  }
+
+  sections.outline
+}

@@ -25,6 +25,20 @@ pub spec fn are_at(text: Str, tokens: [Text], offsets: [Size]) -> Bool {
   offsets.size == tokens.size and every at, token in tokens { appears_at(text, token, offsets[at]) }
 }
 
+// Whether each of a sentence's tokens is wholly inside one of the stretches.
+pub spec fn are_within(stretches: [Stretch], tokens: [Text], offsets: [Size]) -> Bool {
+  offsets.size == tokens.size and every at, token in tokens {
+    any stretch in stretches {
+      stretch.start <= offsets[at] and offsets[at] + token.size <= stretch.end
+    }
+  }
+}
+
+pub spec fn Tokens.are_only_from(self, stretches: [Stretch]) -> Bool {
+  @offsets.size == @sentences.size
+    and every number, sentence in @sentences { are_within(stretches, sentence, @offsets[number]) }
+}
+
 pub spec fn Tokens.are_in(self, text: Str) -> Bool {
   @offsets.size == @sentences.size
     and every number, sentence in @sentences { are_at(text, sentence, @offsets[number]) }
@@ -56,17 +70,19 @@ pub fn Tokens.new(text: Str) -> Tokens {
 
 // Reads only these stretches of a text. A sentence can run on from one to the next.
 pub fn Tokens.within(text: Str, stretches: [Stretch]) -> Tokens {
-  claim result.are_in(text)
+  claim result.are_in(text) and result.are_only_from(stretches)
 
   var found = Tokens {}, starts_sentence = true, is_line_blank = true
   for stretch in stretches {
-    invariant found.are_in(text)
+    invariant found.are_in(text) and found.are_only_from(stretches)
 
     var offset = stretch.start
     pieces = words.pieces(text[stretch.start..stretch.end])
     for at, piece in pieces {
       invariant found.are_in(text) and offset == stretch.start + words.joined(pieces[..at]).size
+      invariant found.are_only_from(stretches)
 
+      prove offset + piece.size <= stretch.end
       prove appears_at(text, piece, offset)
       if starts_with_one_of(piece, line_breaks) {
         starts_sentence = starts_sentence or is_line_blank
