@@ -256,6 +256,8 @@ proof fn no_anchor_is_missed(clause: Clause, places: Places, anchors: [Span]) {
 
   tried = clause.those_that_fit(places, anchors, not clause.holds(places))
   all = clause.all_anchors(places)
+
+  // Both lists are sorted and have just the anchors to report, so they're the same list.
   prove every span: Span { tried.has(span) == clause.reports(places, span) }
   prove every span: Span { all.has(span) == clause.reports(places, span) }
   same_members_sorted(tried, all, (a, b) => a < b)
