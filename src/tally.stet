@@ -220,7 +220,6 @@ proof fn no_rule_is_missed(
 
   // A rule that has a role matched or was negated, so the index has a finding for it.
   prove every number in rules { numbers.has(number) } by {
-    prove has_role(book, places, number, role, id)
     prove book.index.patterns[number].fits(places)          // It matched or was negated.
     prove any finding in kept { finding.number == number }  // So it has a finding.
   }
