@@ -1,5 +1,5 @@
 # tagrules
-Assigns categories to documents by keyword rules that a person can read and fix. Rules are made of phrases, synonym lists, nearness, negating words and vetoes, in a hierarchy of categories. Each answer says which rule matched where, and what nearly did. An index means that a document is only checked against the rules that it could satisfy.
+Assigns categories to documents by keyword rules that a person can read and fix. Rules are made of phrases, synonym lists, nearness, negating words and vetoes, in a hierarchy of categories. They can tell a document's sections apart, such as a mail's subject from what it quotes. Each answer says which rule matched where, and what nearly did. An index means that a document is only checked against the rules that it could satisfy.
 
 Add it to a Stet program with `stet add DIR local/tagrules`, where DIR is this folder.
 
@@ -37,7 +37,7 @@ billing/refund: money back
 not billing/dispute: outranked by billing/refund
 ```
 
-demo/ is a longer example, which explains its tags for the tickets that you give it. Build it with `stet build demo/main.stet -o tmp/demo`, and try `tmp/demo "The app is down"`.
+demo/ is a longer example, which explains its tags for the tickets that you give it. Build it with `stet build demo/main.stet -o tmp/demo`, and try `tmp/demo "The app is down"`, or for a mail `tmp/demo --mail "Site down" "$(cat message.txt)"`.
 
 ## Writing rules
 | Write | It means |
@@ -45,8 +45,10 @@ demo/ is a longer example, which explains its tags for the tickets that you give
 | `list NAME = "a", "b c", OTHER_LIST` | A synonym list. It goes outside any category, before it's used. |
 | `category NAME priority 2 { … }` | A category, with its rules and the categories below it. The priority is 0 if it's left out. |
 | `match PATTERN weight 3` | Evidence for the category. The weight is 1 if it's left out. |
-| `veto PATTERN` | If this matches anywhere in the document, neither the category nor any below it is assigned. |
+| `veto PATTERN` | If this matches anywhere that it looks, neither the category nor any below it is assigned. |
 | `exclusive a, b/c` | At most one of these is assigned. Paths start from the category that the line is in. |
+| `sections title, notes` | Declares names of sections, before they're used. `subject`, `body`, `quoted` and `signature` are always known. It goes outside any category. |
+| `skip quoted, signature` | Only an `in` looks in these sections. It goes outside any category, and applies to the whole file, wherever it's written. Several add up. |
 | `# …` | A comment. Line breaks mean nothing else, so a rule can run over several lines. |
 
 In a pattern, A and B are each a `"quoted phrase"`, a list's name, or a choice such as `("bill" or invoices)`.
@@ -58,9 +60,67 @@ In a pattern, A and B are each a `"quoted phrase"`, a list's name, or a choice s
 | `A within 3 before B`, `A within 3 after B` | The same, but A has to be on that side of B. |
 | `A unless within 3 after B` | Wherever A is, except where a B is in reach. `of` and `before` work here too. |
 | `A within 3 of B within 5 of C unless within 2 after D` | Where all of them hold. **Every distance is measured from A.** |
-| `PATTERN and PATTERN` | If each matches somewhere in the document, in any sentence. |
+| `A within 3 of B in subject`, `A in (subject or body)` | Only in those sections. The `in` comes last, and an unknown name is refused. With no `in`, it looks in every section that isn't skipped. |
+| `PATTERN and PATTERN` | If each matches somewhere in the document, in any sentence. Each part has its own `in`, or none. |
 
 Words match whatever their case, and whether or not an apostrophe is curly. Accents count, and nothing is stemmed, so put "refunds" in a list beside "refund". Case does matter in two places: a period between a small letter and a capital ends a sentence, as in "Node.JS", and the Turkish İ and ı aren't paired with i and I.
+
+## Sections
+A document can be given as named sections, in order. Any name will do, and may repeat, and its case counts. Sentences are numbered through the whole document, and none runs from one section into the next. Words where a rule doesn't look make no match, veto or near miss, and take no place in its count or under the cap.
+
+```stet
+var article = SectionedDocument.new()
+article.add("title", "Tides")
+article.add("notes", "See the tables. They're old.")
+report = tagger.tag_sections(article.sections)
+```
+
+For your own tokens, start from `Sections.new()`, `add` each section's name and sentences, and pass that to `tag_sections`. A `Document`, or any list of sentences that's passed to `tag`, is all `body`.
+
+## Mail
+```stet
+import local/tagrules { SectionedDocument, Tagger }
+
+const rules = `
+  skip quoted, signature
+  category refund {
+    match "want a refund" unless within 1 after "not"
+    match "refund" in subject weight 3
+    veto "refund policy"
+  }
+  `
+
+fn main() {
+  message = "I want a refund.\n\nOn Monday, Acme wrote:\n> See our refund\n> policy."
+  mail = SectionedDocument.mail("Refund", message)
+  for tag in Tagger.parse(rules).tag_sections(mail.sections).tags {
+    for evidence in tag.evidence {
+      span = evidence.matches[0].span
+      Console.print("{tag.category}: {mail.quote(span)}, in {mail.section_of(span.sentence)}")
+    }
+  }
+}
+```
+```text
+refund: want a refund, in body
+refund: Refund, in subject
+```
+
+The subject comes first, as `subject`, and is split like any text. Each line of the message takes the first of these that fits, ignoring spaces and tabs at its ends:
+1. A line that's just `-----Original Message-----`, and every line after it, is `quoted`.
+2. A line that starts with `>` is `quoted`. So is one that ends with `wrote:`, if the next line that isn't empty starts with `>`.
+3. A line that's just `--` starts a `signature`, which runs until the next quoted line or the end.
+4. Any other line is `body`.
+
+The `>` signs that start a line aren't tokens, so a phrase can wrap in a quotation, and a line with nothing else is blank. A sentence also ends wherever the section or the number of those signs changes. Nothing is skipped unless the rule file says so.
+
+**These rules get some mail wrong.**
+- **HTML and encodings aren't read.** Pass the decoded plain text, with no headers. A `<blockquote>` is `body`.
+- **Only those English markers are known,** in just that case. "Acme a écrit :" is `body`, and so is all that follows "-----Ursprüngliche Nachricht-----", "Forwarded message" or a bare "From:" line, unless it has `>` signs.
+- **A signature with no dashes is `body`,** as are "Sent from my phone" and a legal footer. A `--` that's only meant as a divider makes a signature of what follows.
+- **Wrapping can mislead.** If "On Monday, … wrote:" takes two lines, the first is `body`. So is the end of a quoted line that was wrapped without a `>`.
+- **New words can be taken for a quotation:** a reply below `-----Original Message-----`, or a pasted command that starts with `>`.
+- **A reply's subject still counts.** "Re: Refund" matches `"refund" in subject`, even on a thank-you.
 
 ## How categories are chosen
 1. A category's evidence is the `match` rules that matched in it or below it, apart from those that a veto blocks. Its weight is the sum of their weights, with each rule counted once.
@@ -76,10 +136,14 @@ Exclusive groups may overlap, and may cross branches. A file is refused if they'
 | `Tagger.parse_with(rules, split)` | The same, for your own tokenizer or stemmer. `split` turns a text into sentences of tokens. |
 | `tagger.with_cap(cap)` | Returns a tagger with another cap on the matches that are listed, of at least 1, or with no cap for `none`. `Cap.of(n)` checks a number from outside. |
 | `tagger.tag(sentences)` | Returns a `Report` for a list of sentences, each a list of tokens. |
+| `tagger.tag_sections(sections)` | The same, for a document's `Sections`. |
 | `tagger.categories()` | Lists every category's path. |
 | `report.tags` | Each assigned `category`, with its `weight` and `evidence`. `report.categories()` and `report.has(path)` are shortcuts. |
 | `report.near_misses` | Each `category` that nearly was, with its `evidence` and a `reason`: `vetoed` with the vetoes' own evidence, `negated`, `outranked` with the winner, or `parent_lost`. |
 | `Document(text)` | Splits text into `sentences`. `quote(span)` and `byte_range(span)` find a span in the text again, and panic if the document has no such span. |
+| `SectionedDocument.new()`, `SectionedDocument.mail(subject, message)` | A document that's split into `sections`. `add(name, text)` adds one. `quote(span)` and `byte_range(span)` work within `text_of(sentence)`, which is the text that you gave for it. For a mail, that's the subject or the whole message. |
+| `Sections.new()` | Sections of your own tokens. `add(name, sentences)` adds one, and `sentences` has them all. |
+| `section_of(sentence)` | The name of a sentence's section, on any of those three. It panics if there's no such sentence. |
 
 A piece of `Evidence` has a rule's `category`, its `line` in the rule file, its `matches`, and their `count()`. A `Match` has a `span`, the `nearby` spans that met its `within`s, and the span that it was `negated_by`, if any. A `Span` is the tokens `start..end` of one `sentence`, all counted from 0.
 
@@ -88,7 +152,7 @@ A piece of `Evidence` has a rule's `category`, its `line` in the rule file, its 
 `Document` keeps words and symbols, and drops punctuation. It ends a sentence at an ellipsis, at any mark that Unicode lists as ending one, such as a period or a question mark, or at a blank line, but not at a single line break. It doesn't know abbreviations, so "Mr." ends a sentence, but "example.com" and "3.50" are one word each. So is "123.Please", where a space is missing. In Chinese, Japanese, Thai, Lao, Khmer and Burmese, which have no spaces, each character is a token. If that doesn't suit your text, use `parse_with` and pass your own tokens.
 
 ## What a document can cost
-With 50,000 rules, parsing takes about 0.3 s, and a ticket of 100 words about 20 µs. A sentence of a million words takes about 0.5 s.
+With 50,000 rules, parsing takes about 0.3 s, and a ticket of 100 words about 20 µs. A sentence of a million words takes about 0.5 s. Skipped sections are still split and searched, so count them in a document's size.
 
 Under a cap, memory doesn't grow with a document's size times the number of rules or lists that share a word. A mail that has one word 80,000 times, where 200 vetoes or 200 lists share that word, takes under 30 MB. With no cap, every match of every rule is kept, and those vetoes take 2.5 GB.
 
@@ -96,14 +160,14 @@ Under a cap, memory doesn't grow with a document's size times the number of rule
 
 | What grows | Measured |
 |-|-|
-| Memory, with the number of tokens. | A million `$` signs take 160 MB with one rule for `"$"`, and 370 MB if it's in four lists. More lists than that share its places, so 200 take 160 MB. |
+| Memory, with the number of tokens. | A million `$` signs take 160 MB with one rule for `"$"`, and 370 MB if it's in four lists. More lists than that share its places, so 200 take 160 MB. A mail that changes section on every line takes 180 MB. |
 | Memory, with the tokens times the different phrases that match from one token. Those have to begin with one another, so they're no more than the longest has words. | With ten rules, for `"$"`, `"$$"` and so on, that document takes 1 GB. With 200 such rules for one word, 80,000 of it take 1.5 GB. |
 | The report, with the cap times its pieces of evidence. A tag repeats the evidence below it, and a near miss the vetoes above it. | 200 vetoes above 200 near misses take 340 MB, once each has 100 matches. |
 | Time, with the tokens times the rules that share them, since every match is counted. | 200 rules that each have a `within` and an `unless` take 1.6 s on 80,000 matches each, and 26 s on a million. |
 | Time to find a nearby word from a list, with the number of ways that it overlaps other lists of its size. This only counts words that are in over four lists, and that the document has over four times. | With ten lists that each have half or more of 5,000 words, one rule takes 2 s on 200,000 words. |
 
 ## What's proved
-These are proved of the `Report` that `tagger.tag` returns, for any rules and any sentences. The claims are on `Tagger.tag`, in the terms of src/meaning.stet and src/report_spec.stet.
+These are proved of the `Report` that `tagger.tag` or `tagger.tag_sections` returns, for any rules, sentences and sections. The claims are on those two, in the terms of src/meaning.stet and src/report_spec.stet.
 - **The index never changes the answer.** Everything below is stated over every rule, with no index. The candidates that it picks are just the rules whose required terms are all in the document.
 - **A category is assigned exactly when it should be:** a rule counts for it, its parent is assigned, and no assigned rival outranks it by priority, then weight, then order. So a child never comes without its parent.
 - **Two exclusive categories are never both assigned.**
@@ -113,24 +177,29 @@ These are proved of the `Report` that `tagger.tag` returns, for any rules and an
 - **A match is only left out where the cap says so.** For each part of an `and` in turn, evidence lists the first places where it matches, in the document's order, once each, and as many as the cap allows. Those are its matches that stand, or its negated ones if none does. The count is that of all such places.
 - **The cap doesn't come into which rules count, the weights, the counts or the contests.** Everything here holds under any cap and with none. A tagger starts with a cap of 100, and `with_cap` changes only that.
 - **Phrases and nearness never reach across a sentence boundary.** A phrase is found exactly where its tokens are in a row in one sentence, and the nearby and negating words of a match are in that sentence.
+- **Each part of a rule looks just where it should:** in the sections that its `in` names, or else in those that aren't skipped. The matches, counts and near misses above and below are of those sections alone.
+- **Words where a rule doesn't look never change what it finds.** Put any other words in those sentences, and the rule matches, is negated or misses as before, with the same places and count. That's `other_sections_change_nothing`.
 - **A negated match never counts,** as evidence or as a veto.
 - **Near misses are true, and none is left out.** Every unassigned category that has a rule which counts, is blocked or is negated is one, with the true reason and evidence. A vetoed one has every veto that matched on it or above it.
 - **Both lists are in the order of declaration,** and no category is listed twice.
 
-Of a `Document`, it's proved that each token is in the text at the offset that's kept for it, and that `byte_range` starts with a span's first token and ends with its last.
+Of a `Document` and a `SectionedDocument`, it's proved that each token is in its text at the offset that's kept for it, and that `byte_range` starts with a span's first token and ends with its last.
+
+**No sentence has words from two sections.** Adding a section adds just its own sentences, under its name, and changes no earlier one. A mail starts with its subject's sentences, and each later one is all from one run of lines, and has that run's section. Dividing the message into those runs is only tested.
 
 Where the proofs stop:
-- They start from the rules as they were read, and from the sentences that `tag` is given. Two tokens count as the same word if `word_key` says so.
-- They cover calls that return. That `tag` doesn't panic is only tested.
+- They start from the rules as they were read, and from the sentences and sections that are tagged. Two tokens count as the same word if `word_key` says so.
+- They cover calls that return. That `tag`, `tag_sections` and `mail` don't panic is only tested.
 
 ## What's checked at run time
 The proofs rely on holding a parent's contest before its child's, and rivals' together. That order is checked each time rules are parsed.
 
 ## What's only tested
-- **Reading a rule file,** which includes what each phrase, list and `exclusive` stands for, and which files are refused.
+- **Reading a rule file,** which includes what each phrase, list, `exclusive`, `in` and `skip` stands for, and which files are refused.
 - **Splitting text** into sentences and tokens, and ignoring case, apostrophes and how an accent is encoded.
-- **Details of a report:** which of two equally near words is given, which of several `unless` parts or winning rivals is named, that a category's vetoes come in order and once each, and that none of those depends on the cap. So are `report.has`, `report.categories` and `quote`.
+- **Splitting a mail:** which section each line is in, where its `>` signs end, and that none of its words is lost.
+- **Details of a report:** which of two equally near words is given, which of several `unless` parts or winning rivals is named, that a category's vetoes come in order and once each, and that none of those depends on the cap, or on words where the rule doesn't look. So are `report.has`, `report.categories` and `quote`.
 - **Speed,** by test/scale.stet, which checks the answers to large inputs, and fails if one takes over 20 s.
 - **Memory.** test/memory.stet fails if a mail of 80,000 words takes 200 MB, with 200 rules or lists that share its word. tests/memory.tests does the like with a tighter limit, on drawn rules and lists of each kind.
 
-tests/agreement.tests compares whole reports on random rule files with a plain tagger that checks every rule at every position. It does so on ready-made tokens, under several caps and none, and on ordinary text in varied case and punctuation, where each reported span also has to be the bytes that its words were typed at. tests/any_text.tests checks on arbitrary text that a phrase matches a document made of it, that one apostrophe can stand for another, and that a sentence ends whatever is on either side. src/tokens.tests goes through Unicode's punctuation, cased letters and scripts without spaces.
+tests/agreement.tests compares whole reports on random rule files with a plain tagger that checks every rule at every position. It does so on ready-made tokens, with and without sections, under several caps and none, and on ordinary text in varied case and punctuation, where each reported span also has to be the bytes that its words were typed at. tests/any_text.tests checks on arbitrary text that a phrase matches a document made of it, that one apostrophe can stand for another, and that a sentence ends whatever is on either side. tests/any_mail.tests compares the sentences, sections and bytes of random mail with a plain splitter's. src/tokens.tests goes through Unicode's punctuation, cased letters and scripts without spaces.
