@@ -3,18 +3,17 @@
 ## Open questions
 SPEC.md is silent on these. Each says what was decided.
 
+- **What happens below a category that's too light?** Nothing there is assigned, even with enough weight of its own, since a tag always comes with its parent (rule 6). Such a category is a near miss whose parent lost, unless it's too light itself, and it outranks nothing.
 - **What does the hierarchy do?** A category's evidence also counts for the categories above it, a category is only assigned along with its parent, and a veto blocks everything below it too.
 - **What is the weight of evidence?** Each matching rule adds its weight once, however often it matches, so a quoted reply can't win by repeating itself.
 - **Who wins a tie on both priority and weight?** The category that was declared first.
 - **Can exclusive categories be in different branches?** Yes. But a rule file is refused if a category's parent would depend on a contest that the category is part of, since some documents could then have no answer that follows the priorities. That includes a category that's exclusive with its own ancestor, even by way of a third.
 - **Does a parent stay if its only evidence is from a child that lost a contest?** Yes, and that evidence adds to its weight. A ticket that isn't tagged billing/refund can still be about billing. A vetoed child's evidence doesn't count.
-- **Which near misses are reported?** Besides the vetoed ones that SPEC.md asks for, those that were negated or outranked, or whose parent lost.
+- **Which near misses are reported?** Besides the vetoed ones that SPEC.md asks for, those that were negated, too light or outranked, or whose parent lost.
 - **Is "Node.JS" one word or two sentences?** Two, since it looks just like "refund.Also". So a rule for "node.js" doesn't match it, though case is otherwise ignored.
 - **Is "order 123.Please" one word or two sentences?** The period is part of a word, as it is in "scan1.PDF". The same goes for "NO.Please", and for a script without capitals, such as Korean. So a missing space there hides a word and the end of a sentence. Ending the sentence would instead split file names and addresses.
 - **Are full-width letters and signs the same as ASCII ones?** No. "ＰＣ" isn't "PC", "５０％" loses its ％, and "３．５０" is two sentences. Folding them would suit Japanese and Chinese text.
 - **Should `Document` be told the language?** It isn't. So "Mr." ends a sentence, while Greek's `;`, Tibetan's `།` and a Thai space don't, and Turkish "İADE" isn't "iade". A caller can use `parse_with` instead.
-- **Where does a line of a mail end?** At LF, CR LF or CR, as in a rule file. A form feed or U+2028 doesn't start a line, since a mail program puts no `>` after one when it quotes the text.
-- **Does a sentence run on between two sections of the same name?** No. Each section that a caller gives starts a new one.
 
 ## Rules that always hold
 1. The index never changes the answer that checking every rule would give.
@@ -27,7 +26,9 @@ SPEC.md is silent on these. Each says what was decided.
 8. The matches listed for a part of a rule are the first of those that it would list with no cap, and as many as the cap allows.
 9. Under a cap, memory doesn't grow with a document's size times the number of rules or lists that share a word. Phrases that begin with one another needn't share their places.
 10. Words in a section where a rule doesn't look never change what that rule finds, whether as a match, a nearby word, a negating word or a veto. They make no near miss, and take no place in its count or under the cap.
-11. No sentence has words from two sections, so phrases, nearness and negation never reach from one to another.
+11. No sentence has words from two sections, so phrases, nearness and negation never reach from one to another. That goes for two sections of one name too.
+12. No category is ever assigned with less weight than its minimum.
+13. Minimums change no answer from a rule file that has none.
 
 ## Other rules
 - Of two nearby words that are equally near, the one before the match is reported, and then the shorter phrase. If several `unless` parts apply, the first one that's written is reported.
@@ -36,8 +37,10 @@ SPEC.md is silent on these. Each says what was decided.
 - Tags and near misses are in the order that their categories were declared, and evidence in the order of the rules. A rule's matches are listed for each part of its `and` in turn, so a place that meets two parts is there twice, and counts twice.
 - A phrase is refused if it has no words or a sentence ends inside it. It can't contain a double quote or a line break. A line of a rule file ends at LF, CR LF or CR.
 - A weight is from 1 to 4,294,967,295, a distance is at least 1, and a priority may be negative.
+- A minimum is written in plain digits, so `2.5` and `1,000` are refused, at that number. One that the category's rules could never add up to is accepted.
 - In a rule file, names of lists, categories and sections are made of letters, digits, `_` and `-`, and their case counts. A document's section can have any name, but only the parts with no `in` look in one that the file doesn't know.
-- `in`, `skip` and `sections` aren't reserved, so a list, a category or a section can have one of those names.
+- `in`, `skip`, `sections` and `minimum` aren't reserved, so a list, a category or a section can have one of those names.
+- A line of a mail ends at LF, CR LF or CR, as in a rule file. A form feed or U+2028 doesn't start a line, since a mail program puts no `>` after one when it quotes the text.
 - After `-----Original Message-----`, the `>` signs that start a line still aren't tokens, and a change in their number still ends a sentence. The words of that line are tokens of `quoted`.
 - In a mail's subject, and in any text that isn't a mail's message, `>` is a token like any other symbol.
 - `Document` keeps `#`, `%`, `&` and `@` as tokens, and treats a line with only punctuation as blank.
