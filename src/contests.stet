@@ -1,4 +1,4 @@
-// Decides between categories that were declared exclusive.
+// Decides which categories weigh enough, and between those that were declared exclusive.
 
 import graph { Graph }
 import ./hierarchy { CategoryId, Hierarchy }
@@ -21,7 +21,7 @@ pub type Contests {
       every group in groups { rounds.get(groups_of.size + group) == rounds[id] }
     }
 
-pub type Fate = assigned | outranked(CategoryId) | parent_lost
+pub type Fate = assigned | too_light(minimum: u32) | outranked(CategoryId) | parent_lost
 
 // Whether `category` is in the running would depend on a contest that it's part of, by way of its
 // parent. `group` is the last group in that contest. Some documents would have no fair answer.
@@ -125,6 +125,7 @@ pub spec fn Contests.is_fair(
 ) -> Bool {
   match fate {
     :assigned => @is_in_the_running(fates, id)
+    :too_light(_) => true
     :parent_lost => not @is_in_the_running(fates, id)
     :outranked(winner) => @is_in_the_running(fates, id)
       and fates.get(winner) == :assigned
@@ -174,7 +175,7 @@ pub fn Contests.settle(self, weights: Map<CategoryId, Int>) -> Map<CategoryId, F
     }
 
     prove not fates.has(id)
-    fate = @fate_of(id, fates, winners)
+    fate = @fate_of(id, weights[id], fates, winners)
     prove @is_fair(weights, fates, id, fate)
     spec earlier = fates
     if fate == :assigned { mark_winner(edit winners, @groups_of[id], id) }
@@ -188,6 +189,7 @@ pub fn Contests.settle(self, weights: Map<CategoryId, Int>) -> Map<CategoryId, F
 fn Contests.fate_of(
   self,
   id: CategoryId,
+  weight: Int,
   fates: Map<CategoryId, Fate>,
   winners: Map<Size, CategoryId>,
 ) -> Fate {
@@ -200,9 +202,9 @@ fn Contests.fate_of(
     any group in @groups_of[id] { winners.get(group) == winner }
   }
 
-  if @hierarchy.categories[id].parent is some(parent) and fates.get(parent) != :assigned {
-    return :parent_lost
-  }
+  category = @hierarchy.categories[id]
+  if category.minimum is some(minimum) and weight < minimum { return :too_light(minimum) }
+  if category.parent is some(parent) and fates.get(parent) != :assigned { return :parent_lost }
 
   for group in @groups_of[id] {
     if winners.get(group) is some(winner) { return :outranked(winner) }

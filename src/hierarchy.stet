@@ -3,8 +3,14 @@
 // A category is known by its position in the hierarchy.
 pub type CategoryId = Size
 
-// `path` is the names from the top down, as in "billing/refund".
-pub data Category { path: Text, parent: CategoryId? = none, priority: Int = 0 }
+// `path` is the names from the top down, as in "billing/refund". `minimum` is the least weight that
+// it can be assigned with.
+pub data Category {
+  path: Text,
+  parent: CategoryId? = none,
+  priority: Int = 0,
+  minimum: u32? = none,
+}
 
 pub type Hierarchy {
   pub readonly categories: List<Category> = [],

@@ -26,15 +26,17 @@ pub data NearMiss { category: Text, reason: Reason, evidence: List<Evidence> }
 
 pub type Reason =
   | vetoed(List<Evidence>)  // These vetoes matched, on the category itself or above it.
-  | negated                 // One of its rules would have matched, but for a negating word.
-  | outranked(Text)         // It's exclusive with this category, which was assigned.
-  | parent_lost             // A category above it was outranked.
+  | negated  // One of its rules would have matched, but for a negating word.
+  | too_light(weight: Int, minimum: Int)  // This is given even if it would also have lost.
+  | outranked(Text)  // It's exclusive with this category, which was assigned.
+  | parent_lost  // A category above it was outranked, or too light.
 
 Reason is Shown {
   fn text(self) -> Text {
     match self {
       :vetoed(vetoes) => "vetoed by {vetoes.map(veto => "line {veto.line}").join(", ")}"
       :negated => "negated"
+      :too_light(weight, minimum) => "too light, with weight {weight} and minimum {minimum}"
       :outranked(winner) => "outranked by {winner}"
       :parent_lost => "its parent lost"
     }
@@ -150,6 +152,11 @@ fn near_miss_for(
   category = book.path(id)
   match fate {
     some(:assigned) => panic("an assigned category isn't a near miss")
+    some(:too_light(minimum)) => NearMiss {
+      category,
+      reason: :too_light(tally.weights[id], minimum),
+      evidence: evidence_of(book, tally.counted[id]),
+    }
     some(:outranked(winner)) => NearMiss {
       category,
       reason: :outranked(book.path(winner)),

@@ -24,6 +24,7 @@ spec fn are_right_fates(book: Rulebook, places: Places, fates: Fates) -> Bool {
 spec fn tells_fate(book: Rulebook, reason: Reason, fate: Fate?) -> Bool {
   match reason {
     :outranked(path) => fate is some(:outranked(winner)) and is_named(book, winner, path)
+    :too_light(_, _) => fate is some(:too_light(_))
     :parent_lost => fate == :parent_lost
     :vetoed(_) | :negated => fate is none
   }

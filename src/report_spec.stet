@@ -79,7 +79,8 @@ pub spec fn is_true_near_miss(
   id: CategoryId,
 ) -> Bool {
   is_named(book, id, miss.category) and match miss.reason {
-    :outranked(_) | :parent_lost => is_evidence_for(book, places, miss.evidence, :counted, id)
+    :too_light(_, _) | :outranked(_) | :parent_lost =>
+      is_evidence_for(book, places, miss.evidence, :counted, id)
     :vetoed(vetoes) => is_evidence_for(book, places, miss.evidence, :blocked, id)
       and are_vetoes_against(book, places, vetoes, id)
     :negated => is_evidence_for(book, places, miss.evidence, :negated, id)
@@ -101,7 +102,7 @@ pub spec fn has_lost_as_told(
       is_named(book, winner, path) and defeats(book, places, report, winner, id)
     }
     :parent_lost => not assigns_parent(book, report, id)
-    :vetoed(_) | :negated => true
+    :vetoed(_) | :negated | :too_light(_, _) => true
   }
 }
 

@@ -4,7 +4,8 @@
 //     list      = "list" NAME "=" term ("," term)*
 //     sections  = "sections" NAME ("," NAME)*
 //     skip      = "skip" NAME ("," NAME)*
-//     category  = "category" NAME ("priority" NUMBER)? "{" (rule | category | exclusive)* "}"
+//     category  = "category" NAME ("priority" NUMBER)? ("minimum" NUMBER)?
+//                 "{" (rule | category | exclusive)* "}"
 //     rule      = "match" pattern ("weight" NUMBER)? | "veto" pattern
 //     exclusive = "exclusive" PATH ("," PATH)+
 
@@ -116,8 +117,22 @@ fn Draft.open_category(edit self, edit input: Scanner) {
     priority = syntax.expect_number(edit input, "a whole number", Int.min_value())
   }
 
+  minimum = read_minimum(edit input)
   input.expect_token("\{")
-  @open = @hierarchy.add(Category { path, parent: @open, priority })
+  @open = @hierarchy.add(Category { path, parent: @open, priority, minimum })
+}
+
+fn read_minimum(edit input: Scanner) -> u32? {
+  claim if succeeds { input.remaining() <= (old input).remaining() }
+
+  if not eat_keyword(edit input, "minimum") { return none }
+  start = syntax.next_offset(edit input)
+  what = "a minimum from 1 to {u32.max_value()}"
+  minimum = syntax.expect_number(edit input, what, 1, u32.max_value())
+
+  // "2.5" and "1,000" are refused where they start, and not at their punctuation.
+  if input.peek() is some('.' | ',') { fail input.error_at(start, "expected {what}") }
+  u32(minimum)
 }
 
 fn Draft.full_path(self, name: Str) -> Text {

@@ -64,6 +64,26 @@ test "a number out of range is refused" {
   expect refusal(`category a priority 9223372036854775808 {}`) == "1:21: expected a whole number"
 }
 
+test "a minimum comes after any priority, and is that category's own" {
+  text = `category a priority 2 minimum 4294967295 { category b {} } category c minimum 1{}`
+  expect parse(text, tokens.split).contests.hierarchy.categories == [
+    Category { path: "a", priority: 2, minimum: 4_294_967_295 },
+    Category { path: "a/b", parent: 0 },
+    Category { path: "c", minimum: 1 },
+  ]
+
+  expect refusal("category a minimum 2 {each("priority 1", "minimum 3")} \{ }")
+    == "1:22: expected `\{`"
+}
+
+test "any other minimum is refused, at that number" {
+  number = each("0", "4294967296", "99999999999999999999", "-1", "+1", "2.5", "1,000", "3x")
+  expect refusal("category a minimum {number} \{ }")
+    == "1:20: expected a minimum from 1 to 4294967295"
+
+  expect refusal(`category a minimum { }`) == "1:20: expected a minimum from 1 to 4294967295"
+}
+
 test "an exclusive names different categories, from where it stands" {
   tree = `category a { category x {} category y {} exclusive x, y } category b {}`
   expect refusal("{tree}\nexclusive a/x, b") == "accepted"

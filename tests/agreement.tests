@@ -276,6 +276,7 @@ fn compare(seed: u64, input: Input) -> List<Text> {
       seen.push(match miss.reason {
         :vetoed(_) => "vetoed"
         :negated => "negated"
+        :too_light(_, _) => "too light"
         :outranked(_) => "outranked"
         :parent_lost => "parent lost"
       })
