@@ -11,6 +11,7 @@ type Author {
   rng: Rng,
   words: List<Text>,
   sections: List<Text> = [],  // With none, the file has no `in` and no `skip`.
+  has_minimums: Bool = false,
   text: Text = "",
   lists: List<List<Text>> = [],
   rules: Rules = Rules { categories: [], rules: [], exclusive: [] },
@@ -105,8 +106,11 @@ fn Author.rule(edit self, path: Str) {
 fn Author.category(edit self, prefix: Str, depth: Int) {
   name = "c{@rules.categories.size}"
   priority = @rng.between(-1, 1)
-  @rules.categories.push(Category { path: "{prefix}{name}", priority })
-  @text.add("category {name} priority {priority} \{\n")
+  minimum: Int? = if @has_minimums and @rng.chance(0.4) { @rng.between(1, 6) } else { none }
+  @rules.categories.push(Category { path: "{prefix}{name}", priority, minimum })
+  @text.add("category {name} priority {priority}")
+  if minimum is some(least) { @text.add(" minimum {least}") }
+  @text.add(" \{\n")
   for _ in 0..@rng.below(4) {
     if depth < 2 and @rng.chance(0.4) {
       @category("{prefix}{name}/", depth + 1)
@@ -245,14 +249,14 @@ fn spans_in(report: Report) -> List<Span> {
 type Input = tokens | text | sections
 
 // Compares the two on one rule file and a few documents, and returns what those exercised.
-fn compare(seed: u64, input: Input) -> List<Text> {
+fn compare(seed: u64, input: Input, has_minimums: Bool = false) -> List<Text> {
   var rng = random.new(seed)
   words: List<Text> = match input {
     :tokens | :sections => ["a", "b", "c", "d", "e"]
     :text => rng.sample(typist.words(), 5)
   }
 
-  var author = Author { rng, words }
+  var author = Author { rng, words, has_minimums }
   if input == :sections { author.sections = ["subject", "body", "quoted", "notes"] }
   author.file()
   tagger = Tagger.parse(author.saved(seed)) catch error {
@@ -296,6 +300,10 @@ test "each part of a rule finds what it would if the other sections had no words
   _ = compare(seed, :sections)
 }
 
+test "rules with minimums give the plain tagger's report too" (seed: u64, input: Input) {
+  _ = compare(seed, input, has_minimums: true)
+}
+
 // Only a phrase that's common in both the rules and the document has its places shared by terms.
 test "a long document gives the plain tagger's report too" (seed: u64) {
   set_time_limit(120s)
@@ -310,10 +318,12 @@ test "a long document gives the plain tagger's report too" (seed: u64) {
 test "the random rule files reach every kind of outcome often" {
   set_time_limit(120s)
   input = each(Input.all)
+  has_minimums = each(false, true)
   var counts = Map<Text, Int>()
   for seed in 0..400 {
-    for outcome in compare(u64(seed), input) { counts.increment(outcome) }
+    for outcome in compare(u64(seed), input, has_minimums) { counts.increment(outcome) }
   }
 
-  expect counts.size == 6 and counts.all((_, count) => count >= 20)
+  expect counts.has("too light") == has_minimums
+  expect counts.size == (if has_minimums { 7 } else { 6 }) and counts.all((_, count) => count >= 20)
 }

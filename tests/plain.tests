@@ -15,7 +15,7 @@ pub data Clause {
 
 // A veto has no weight.
 pub data Rule { path: Text, line: Int, weight: Int?, clauses: List<Clause> }
-pub data Category { path: Text, priority: Int }
+pub data Category { path: Text, priority: Int, minimum: Int? }
 
 pub data Rules {
   categories: List<Category>,
@@ -128,7 +128,14 @@ fn defeated_by(rules: Rules, hits: Hits, path: Text) -> Text? {
   })
 }
 
+// Returns the category's minimum, if it has one and weighs less.
+fn missed_minimum(rules: Rules, hits: Hits, path: Str) -> Int? {
+  minimum = try rules.categories.first_where(category => category.path == path)?.minimum
+  if hits.weight(path) >= minimum { none } else { minimum }
+}
+
 fn is_assigned(rules: Rules, hits: Hits, path: Text) -> Bool {
+  if missed_minimum(rules, hits, path) is not none { return false }
   if parent(path) is some(above) and not is_assigned(rules, hits, above) { return false }
   not hits.counted_for(path).is_empty() and defeated_by(rules, hits, path) is none
 }
@@ -166,6 +173,10 @@ pub fn tag_sections(rules: Rules, document: [Sentence], cap: Int?) -> Report {
 }
 
 fn why_lost(rules: Rules, hits: Hits, path: Text) -> Reason {
+  if missed_minimum(rules, hits, path) is some(minimum) {
+    return :too_light(hits.weight(path), minimum)
+  }
+
   if parent(path) is some(above) and not is_assigned(rules, hits, above) { return :parent_lost }
   :outranked(defeated_by(rules, hits, path) else panic("it lost to something"))
 }
