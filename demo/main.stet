@@ -9,6 +9,7 @@ const samples: List<Text> = [
   "I was charged twice, and I want my money back!",
   "I don't need a refund. The app is not loading.",
   "Is the site down for scheduled maintenance?",
+  "Is the yearly plan too expensive for a small team?",
 ]
 
 fn main() -> u8 { run(Env.args().map(argument => argument.utf8_lossy())) }

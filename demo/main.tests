@@ -17,6 +17,16 @@ test "the samples show a tag, and a near miss of each common kind" {
       not billing/refund, negated: "refund" near "need" but "don't" in body (line 10)
     Is the site down for scheduled maintenance?
       not outage, vetoed by "scheduled maintenance" in body (line 24): "down" near "site" in body (line 23)
+    Is the yearly plan too expensive for a small team?
+      not leaving, too light, with weight 2 and minimum 3: "too expensive" in body (line 30)
+
+    `
+}
+
+test "weak clues add up to a category's minimum" {
+  expect printed(["Too expensive, next to your competitor."]) == `
+    Too expensive, next to your competitor.
+      leaving, weight 3: "Too expensive" in body (line 30), "competitor" in body (line 31)
 
     `
 }

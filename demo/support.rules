@@ -24,5 +24,12 @@ category outage {
   veto "scheduled maintenance"
 }
 
+# A weak clue isn't enough alone, since anyone might ask about a price or mention a competitor.
+category leaving minimum 3 {
+  match ("cancel" or "close") within 2 before "account" unless within 3 after negation weight 3
+  match "too expensive" weight 2
+  match "competitor"
+}
+
 # In a mail, only what the sender has just written counts.
 skip quoted, signature
