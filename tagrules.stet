@@ -16,7 +16,9 @@ import ./src/patterns
 import ./src/phrases { Term }
 import ./src/places { Places }
 import ./src/report
-import ./src/report_spec { are_in_order, assigns, has_right_near_misses, has_right_tags }
+import ./src/report_spec {
+  are_in_order, assigns, has_right_near_misses, has_right_tags, meets_minimums,
+}
 import ./src/rulebook { Rulebook }
 import ./src/scopes { Layout, Scope }
 import ./src/sectioned
@@ -78,10 +80,13 @@ pub fn Tagger.tag(self, sentences: [List<Text>]) -> Report {
   spec book = @book
   spec places = @places_in(sentences, Outline.new())
 
-  // A category is assigned exactly when a rule counts for it, its parent is assigned, and no
-  // assigned rival outranks it. Each tag has its true weight, and the true matches of each rule
-  // that counts: the first that the cap allows, and the count of them all.
+  // A category is assigned exactly when a rule counts for it, it isn't too light, its parent is
+  // assigned, and no assigned rival outranks it. Each tag has its true weight, and the true matches
+  // of each rule that counts: the first that the cap allows, and the count of them all.
   claim has_right_tags(book, places, result)
+
+  // No category is ever assigned with less weight than its minimum.
+  claim meets_minimums(book, result)
 
   // A vetoed category is never assigned, and nor is anything below it.
   claim every id: CategoryId {
@@ -114,6 +119,7 @@ pub fn Tagger.tag_sections(self, document: Sections) -> Report {
   spec places = @places_in(document.sentences, outline_of(document))
 
   claim has_right_tags(book, places, result)
+  claim meets_minimums(book, result)
   claim every id: CategoryId {
     if is_vetoed(book, places, id) { not assigns(book, result, id) }
   }

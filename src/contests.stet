@@ -111,6 +111,11 @@ pub spec fn Contests.outranks(
   a < b
 }
 
+// Whether a category has no minimum, or weighs at least that much.
+pub spec fn Contests.weighs_enough(self, id: CategoryId, weight: Int) -> Bool {
+  if @hierarchy.categories.get(id)?.minimum is some(minimum) { weight >= minimum }
+}
+
 // Whether a category has no parent, or one that was assigned.
 pub spec fn Contests.is_in_the_running(self, fates: Map<CategoryId, Fate>, id: CategoryId) -> Bool {
   if @hierarchy.categories.get(id)?.parent is some(parent) { fates.get(parent) == :assigned }
@@ -123,11 +128,13 @@ pub spec fn Contests.is_fair(
   id: CategoryId,
   fate: Fate,
 ) -> Bool {
+  weighs_enough = @weighs_enough(id, weights.get(id) else 0)
   match fate {
-    :assigned => @is_in_the_running(fates, id)
-    :too_light(_) => true
-    :parent_lost => not @is_in_the_running(fates, id)
-    :outranked(winner) => @is_in_the_running(fates, id)
+    :too_light(minimum) => not weighs_enough and @hierarchy.categories.get(id)?.minimum == minimum
+    :assigned => weighs_enough and @is_in_the_running(fates, id)
+    :parent_lost => weighs_enough and not @is_in_the_running(fates, id)
+    :outranked(winner) => weighs_enough
+      and @is_in_the_running(fates, id)
       and fates.get(winner) == :assigned
       and @are_rivals(winner, id)
       and @outranks(weights, winner, id)
@@ -138,7 +145,8 @@ pub spec fn Contests.is_fair(
 pub fn Contests.settle(self, weights: Map<CategoryId, Int>) -> Map<CategoryId, Fate> {
   claim every id: CategoryId { result.has(id) == weights.has(id) }
 
-  // A category only loses with its parent, or to an assigned rival that outranks it.
+  // A category only loses by being too light, with its parent, or to an assigned rival that
+  // outranks it.
   claim every id, fate in result { @is_fair(weights, result, id, fate) }
 
   // Two rivals are never both assigned.
@@ -193,7 +201,10 @@ fn Contests.fate_of(
   fates: Map<CategoryId, Fate>,
   winners: Map<Size, CategoryId>,
 ) -> Fate {
-  claim (result == :parent_lost) == not @is_in_the_running(fates, id)
+  claim (result is :too_light(_)) == not @weighs_enough(id, weight)
+  claim if result is :too_light(minimum) { @hierarchy.categories[id].minimum == minimum }
+  claim (result == :parent_lost)
+    == (@weighs_enough(id, weight) and not @is_in_the_running(fates, id))
   claim if result == :assigned {
     every group in @groups_of[id] { not winners.has(group) }
   }

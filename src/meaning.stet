@@ -71,6 +71,15 @@ pub spec fn has_support(book: Rulebook, places: Places, id: CategoryId) -> Bool 
   not rules_with(book, places, :counted, id).is_empty()
 }
 
+pub spec fn minimum_of(book: Rulebook, id: CategoryId) -> u32? {
+  book.contests.hierarchy.categories.get(id)?.minimum
+}
+
+// This is never true of a category that has no minimum.
+pub spec fn is_too_light(book: Rulebook, places: Places, id: CategoryId) -> Bool {
+  minimum_of(book, id) is some(minimum) and weight_of(book, places, id) < minimum
+}
+
 // Priority decides, then weight, and then which was declared first.
 pub spec fn outranks(book: Rulebook, places: Places, a: CategoryId, b: CategoryId) -> Bool {
   categories = book.contests.hierarchy.categories

@@ -5,12 +5,15 @@ part report_proof
 import ./contests { Fate }
 import ./hierarchy { CategoryId }
 import ./index { Finding }
-import ./meaning { has_support, is_named, is_veto_against, is_vetoed, outranks, rules_with }
+import ./meaning {
+  has_support, is_named, is_too_light, is_veto_against, is_vetoed, minimum_of, outranks, rules_with,
+}
 import ./patterns { Match }
 import ./places { Places }
 import ./report_spec {
   are_in_order, are_vetoes_against, assigns, assigns_parent, comes_near, defeats, has_lost_as_told,
-  has_right_near_misses, has_right_tags, is_true_evidence, is_true_near_miss, is_true_tag, misses,
+  has_right_near_misses, has_right_tags, is_true_evidence, is_true_near_miss, is_true_tag,
+  meets_minimums, misses,
 }
 import ./rulebook { Rulebook }
 import ./tally { Tally }
@@ -63,6 +66,7 @@ type Fates = Map<CategoryId, Fate>
 
 pub fn build(book: Rulebook, places: Places) -> Report {
   claim has_right_tags(book, places, result)
+  claim meets_minimums(book, result)
   claim has_right_near_misses(book, places, result)
   claim are_in_order(book, result.tags.map(tag => tag.category))
   claim are_in_order(book, result.near_misses.map(miss => miss.category))
@@ -146,6 +150,7 @@ fn near_miss_for(
 ) -> NearMiss {
   proved require tally.is_right(book, places)
   proved require fate != :assigned and (fate is not none) == has_support(book, places, id)
+  proved require if fate is some(known) { is_weighed_right(book, places, id, known) }
   claim is_true_near_miss(book, places, result, id)
   claim tells_fate(book, result.reason, fate)
 

@@ -7,7 +7,9 @@ spec fn are_right_fates(book: Rulebook, places: Places, fates: Fates) -> Bool {
   (every id: CategoryId { fates.has(id) == has_support(book, places, id) })
     and (every id, fate in fates {
       not is_vetoed(book, places, id)
-        and book.contests.is_in_the_running(fates, id) == (fate != :parent_lost)
+        and is_weighed_right(book, places, id, fate)
+        and (fate is :too_light(_)
+          or book.contests.is_in_the_running(fates, id) == (fate != :parent_lost))
         and if fate is :outranked(winner) {
           fates.get(winner) == :assigned
             and book.contests.are_rivals(winner, id)
@@ -19,6 +21,12 @@ spec fn are_right_fates(book: Rulebook, places: Places, fates: Fates) -> Bool {
         if book.contests.are_rivals(a, b) { first != :assigned or second != :assigned }
       }
     }
+}
+
+// Whether the fate says that the category is too light just if it is, and then has its minimum.
+spec fn is_weighed_right(book: Rulebook, places: Places, id: CategoryId, fate: Fate) -> Bool {
+  is_too_light(book, places, id) == (fate is :too_light(_))
+    and if fate is :too_light(minimum) { minimum_of(book, id) == minimum }
 }
 
 spec fn tells_fate(book: Rulebook, reason: Reason, fate: Fate?) -> Bool {
@@ -49,6 +57,7 @@ proof fn tags_are_right(
   require every at, id in assigned { is_true_tag(book, places, report.tags[at], id) }
   claim every id: CategoryId { assigns(book, report, id) == (fates.get(id) == :assigned) }
   claim has_right_tags(book, places, report)
+  claim meets_minimums(book, report)
   claim are_in_order(book, report.tags.map(tag => tag.category))
 
   prove every id: CategoryId { assigns(book, report, id) == assigned.has(id) }

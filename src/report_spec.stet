@@ -2,7 +2,10 @@
 // part of the package's interface.
 
 import ./hierarchy { CategoryId }
-import ./meaning { Role, has_support, is_named, is_veto_against, outranks, rules_with, weight_of }
+import ./meaning {
+  Role, has_support, is_named, is_too_light, is_veto_against, minimum_of, outranks, rules_with,
+  weight_of,
+}
 import ./places { Places }
 import ./report { Evidence, NearMiss, Report, Tag }
 import ./rulebook { Rulebook }
@@ -38,8 +41,22 @@ pub spec fn has_right_tags(book: Rulebook, places: Places, report: Report) -> Bo
     and every id: CategoryId {
       is_defeated = any winner: CategoryId { defeats(book, places, report, winner, id) }
       assigns(book, report, id)
-        == (has_support(book, places, id) and assigns_parent(book, report, id) and not is_defeated)
+        == (has_support(book, places, id)
+          and not is_too_light(book, places, id)
+          and assigns_parent(book, report, id)
+          and not is_defeated)
     }
+}
+
+// Whether each tag has at least the weight that its category asks for, if it asks for any.
+pub spec fn meets_minimums(book: Rulebook, report: Report) -> Bool {
+  every tag in report.tags {
+    every category in book.contests.hierarchy.categories {
+      if category.path == tag.category and category.minimum is some(minimum) {
+        tag.weight >= minimum
+      }
+    }
+  }
 }
 
 // Whether the tag is this category's, with its true weight and evidence.
@@ -79,8 +96,13 @@ pub spec fn is_true_near_miss(
   id: CategoryId,
 ) -> Bool {
   is_named(book, id, miss.category) and match miss.reason {
-    :too_light(_, _) | :outranked(_) | :parent_lost =>
-      is_evidence_for(book, places, miss.evidence, :counted, id)
+    :too_light(weight, minimum) => is_evidence_for(book, places, miss.evidence, :counted, id)
+      and weight == weight_of(book, places, id)
+      and minimum_of(book, id) is some(declared)
+      and minimum == declared
+      and weight < minimum
+    :outranked(_) | :parent_lost => is_evidence_for(book, places, miss.evidence, :counted, id)
+      and not is_too_light(book, places, id)
     :vetoed(vetoes) => is_evidence_for(book, places, miss.evidence, :blocked, id)
       and are_vetoes_against(book, places, vetoes, id)
     :negated => is_evidence_for(book, places, miss.evidence, :negated, id)
