@@ -61,6 +61,26 @@ fn check_long_mail() {
   }
 }
 
+// Each of many rivals is one short of its minimum, and their parent needs all of their evidence.
+fn check_minimums() {
+  var rules = "category all minimum {rule_count} \{\n"
+  for n in 0..rule_count {
+    rules.add("category c{n} minimum 2 \{ match \"item{n}\" }\n")
+  }
+
+  rules.add("exclusive {List.filled_by(rule_count, n => "c{n}").join(", ")} }")
+
+  start = Clock.monotonic()
+  everything = Document(List.filled_by(rule_count, n => "item{n} ").join(""))
+  report = Tagger.parse(rules).tag(everything.sentences)
+  too_light = report.near_misses.count(miss => miss.reason == :too_light(1, 2))
+  check(
+    "{rule_count} categories that are too light",
+    report.categories() == ["all"] and too_light == rule_count,
+    start,
+  )
+}
+
 fn main() {
   rules = many_rules()
   var start = Clock.monotonic()
@@ -109,4 +129,5 @@ fn main() {
   )
 
   check_long_mail()
+  check_minimums()
 }
