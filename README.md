@@ -44,6 +44,7 @@ demo/ is a longer example, which explains its tags for the tickets that you give
 |-|-|
 | `list NAME = "a", "b c", OTHER_LIST` | A synonym list. It goes outside any category, before it's used. |
 | `category NAME priority 2 { … }` | A category, with its rules and the categories below it. The priority is 0 if it's left out. |
+| `category NAME priority 2 minimum 3 { … }` | The same, but it's only assigned if its weight is at least 3. A minimum is a whole number from 1 to 4,294,967,295, and comes after any priority. |
 | `match PATTERN weight 3` | Evidence for the category. The weight is 1 if it's left out. |
 | `veto PATTERN` | If this matches anywhere that it looks, neither the category nor any below it is assigned. |
 | `exclusive a, b/c` | At most one of these is assigned. Paths start from the category that the line is in. |
@@ -124,10 +125,29 @@ The `>` signs that start a line aren't tokens, so a phrase can wrap in a quotati
 
 ## How categories are chosen
 1. A category's evidence is the `match` rules that matched in it or below it, apart from those that a veto blocks. Its weight is the sum of their weights, with each rule counted once.
-2. A category with evidence is assigned, unless its parent isn't or it loses to an exclusive rival.
+2. A category with evidence is assigned, unless it weighs less than its minimum, its parent isn't assigned, or it loses to an exclusive rival.
 3. Between rivals, the higher priority wins, then the greater weight, and then the one that was declared first. A category that has lost defeats nothing else.
 
 Exclusive groups may overlap, and may cross branches. A file is refused if they're circular, so that a category's parent would depend on a contest that the category is part of.
+
+## Weak clues
+One matching rule is enough for a category, unless it gives a minimum.
+
+```text
+category outage priority 1 minimum 3 {
+  match "down" weight 3
+  match "slow"
+  match "timeout" weight 2
+}
+category question { match "how do I" }
+exclusive outage, question
+```
+
+"The site is down" is an outage, and so is "It's slow, and then I get a timeout". "Slow, slow, slow" isn't, since a rule only counts once. "How do I fix a timeout?" is a question, and outage is a near miss that's `too light, with weight 2 and minimum 3`.
+
+- A category with some evidence, but too little, is always reported as too light, even if it would also have been outranked or lost its parent. A vetoed one is still vetoed, and one whose only evidence is negated is still negated.
+- It outranks nothing, but its evidence still counts for the categories above it.
+- A minimum is that category's own, so those below it needn't reach it. But a tag always comes with its parent, so nothing is assigned below a category that's too light.
 
 ## The calls
 | Call | What it does |
@@ -139,7 +159,7 @@ Exclusive groups may overlap, and may cross branches. A file is refused if they'
 | `tagger.tag_sections(sections)` | The same, for a document's `Sections`. |
 | `tagger.categories()` | Lists every category's path. |
 | `report.tags` | Each assigned `category`, with its `weight` and `evidence`. `report.categories()` and `report.has(path)` are shortcuts. |
-| `report.near_misses` | Each `category` that nearly was, with its `evidence` and a `reason`: `vetoed` with the vetoes' own evidence, `negated`, `outranked` with the winner, or `parent_lost`. |
+| `report.near_misses` | Each `category` that nearly was, with its `evidence` and a `reason`: `vetoed` with the vetoes' own evidence, `negated`, `too_light` with its weight and its minimum, `outranked` with the winner, or `parent_lost`. |
 | `Document(text)` | Splits text into `sentences`. `quote(span)` and `byte_range(span)` find a span in the text again, and panic if the document has no such span. |
 | `SectionedDocument.new()`, `SectionedDocument.mail(subject, message)` | A document that's split into `sections`. `add(name, text)` adds one. `quote(span)` and `byte_range(span)` work within `text_of(sentence)`, which is the text that you gave for it. For a mail, that's the subject or the whole message. |
 | `Sections.new()` | Sections of your own tokens. `add(name, sentences)` adds one, and `sentences` has them all. |
@@ -169,7 +189,8 @@ Under a cap, memory doesn't grow with a document's size times the number of rule
 ## What's proved
 These are proved of the `Report` that `tagger.tag` or `tagger.tag_sections` returns, for any rules, sentences and sections. The claims are on those two, in the terms of src/meaning.stet and src/report_spec.stet.
 - **The index never changes the answer.** Everything below is stated over every rule, with no index. The candidates that it picks are just the rules whose required terms are all in the document.
-- **A category is assigned exactly when it should be:** a rule counts for it, its parent is assigned, and no assigned rival outranks it by priority, then weight, then order. So a child never comes without its parent.
+- **A category is assigned exactly when it should be:** a rule counts for it, it has no minimum or weighs at least that much, its parent is assigned, and no assigned rival outranks it by priority, then weight, then order. So a child never comes without its parent.
+- **No category is ever assigned with less weight than its minimum.** One that has evidence, but too little, is reported as too light and for no other reason, with its true weight and minimum. It outranks nothing, and its evidence still counts above it.
 - **Two exclusive categories are never both assigned.**
 - **A veto always blocks.** Nothing at or below it is assigned, and the rules there add no weight above it.
 - **A tag has its true weight and evidence.** There's one piece for each rule that counts, in order, with that rule's category and line.
@@ -195,11 +216,11 @@ Where the proofs stop:
 The proofs rely on holding a parent's contest before its child's, and rivals' together. That order is checked each time rules are parsed.
 
 ## What's only tested
-- **Reading a rule file,** which includes what each phrase, list, `exclusive`, `in` and `skip` stands for, and which files are refused.
+- **Reading a rule file,** which includes what each phrase, list, `exclusive`, `minimum`, `in` and `skip` stands for, and which files are refused.
 - **Splitting text** into sentences and tokens, and ignoring case, apostrophes and how an accent is encoded.
 - **Splitting a mail:** which section each line is in, where its `>` signs end, and that none of its words is lost.
 - **Details of a report:** which of two equally near words is given, which of several `unless` parts or winning rivals is named, that a category's vetoes come in order and once each, and that none of those depends on the cap, or on words where the rule doesn't look. So are `report.has`, `report.categories` and `quote`.
 - **Speed,** by test/scale.stet, which checks the answers to large inputs, and fails if one takes over 20 s.
 - **Memory.** test/memory.stet fails if a mail of 80,000 words takes 200 MB, with 200 rules or lists that share its word. tests/memory.tests does the like with a tighter limit, on drawn rules and lists of each kind.
 
-tests/agreement.tests compares whole reports on random rule files with a plain tagger that checks every rule at every position. It does so on ready-made tokens, with and without sections, under several caps and none, and on ordinary text in varied case and punctuation, where each reported span also has to be the bytes that its words were typed at. tests/any_text.tests checks on arbitrary text that a phrase matches a document made of it, that one apostrophe can stand for another, and that a sentence ends whatever is on either side. tests/any_mail.tests compares the sentences, sections and bytes of random mail with a plain splitter's. src/tokens.tests goes through Unicode's punctuation, cased letters and scripts without spaces.
+tests/agreement.tests compares whole reports on random rule files with a plain tagger that checks every rule at every position. It does so on ready-made tokens, with and without sections and minimums, under several caps and none, and on ordinary text in varied case and punctuation, where each reported span also has to be the bytes that its words were typed at. tests/any_text.tests checks on arbitrary text that a phrase matches a document made of it, that one apostrophe can stand for another, and that a sentence ends whatever is on either side. tests/any_mail.tests compares the sentences, sections and bytes of random mail with a plain splitter's. src/tokens.tests goes through Unicode's punctuation, cased letters and scripts without spaces.
