@@ -187,36 +187,36 @@ Under a cap, memory doesn't grow with a document's size times the number of rule
 | Time to find a nearby word from a list, with the number of ways that it overlaps other lists of its size. This only counts words that are in over four lists, and that the document has over four times. | With ten lists that each have half or more of 5,000 words, one rule takes 2 s on 200,000 words. |
 
 ## What's proved
-These are proved of the `Report` that `tagger.tag` or `tagger.tag_sections` returns, for any rules, sentences and sections. The claims are on those two, in the terms of src/meaning.stet and src/report_spec.stet.
-- **The index never changes the answer.** Everything below is stated over every rule, with no index. The candidates that it picks are just the rules whose required terms are all in the document.
-- **A category is assigned exactly when it should be:** a rule counts for it, it has no minimum or weighs at least that much, its parent is assigned, and no assigned rival outranks it by priority, then weight, then order. So a child never comes without its parent.
+These are proved of the `Report` that `tagger.tag` or `tagger.tag_sections` returns, for any rules and document, under any cap and with none. The claims are in tagrules.stet, in the terms of src/meaning.stet and src/report_spec.stet.
+- **The index never changes the answer.** The report is what checking every rule would give. A rule is only tried if the document has the words that it requires.
+- **A category is assigned exactly when it should be:** it has evidence, it reaches any minimum that it has, its parent is assigned, and no assigned rival outranks it by priority, then weight, then order. So a child never comes without its parent.
 - **No category is ever assigned with less weight than its minimum.** One that has evidence, but too little, is reported as too light and for no other reason, with its true weight and minimum. It outranks nothing, and its evidence still counts above it.
 - **Two exclusive categories are never both assigned.**
 - **A veto always blocks.** Nothing at or below it is assigned, and the rules there add no weight above it.
-- **A tag has its true weight and evidence.** There's one piece for each rule that counts, in order, with that rule's category and line.
-- **Positions are real.** A match's span holds one of its rule's phrases. It has a `nearby` span for each `within`, in order. Those and any `negated_by` span hold the words that the rule asks for there, are in reach and on the right side, and are the nearest that are.
-- **A match is only left out where the cap says so.** For each part of an `and` in turn, evidence lists the first places where it matches, in the document's order, once each, and as many as the cap allows. Those are its matches that stand, or its negated ones if none does. The count is that of all such places.
-- **The cap doesn't come into which rules count, the weights, the counts or the contests.** Everything here holds under any cap and with none. A tagger starts with a cap of 100, and `with_cap` changes only that.
-- **Phrases and nearness never reach across a sentence boundary.** A phrase is found exactly where its tokens are in a row in one sentence, and the nearby and negating words of a match are in that sentence.
-- **Each part of a rule looks just where it should:** in the sections that its `in` names, or else in those that aren't skipped. The matches, counts and near misses above and below are of those sections alone.
-- **Words where a rule doesn't look never change what it finds.** Put any other words in those sentences, and the rule matches, is negated or misses as before, with the same places and count. That's `other_sections_change_nothing`.
 - **A negated match never counts,** as evidence or as a veto.
-- **Near misses are true, and none is left out.** Every unassigned category that has a rule which counts, is blocked or is negated is one, with the true reason and evidence. A vetoed one has every veto that matched on it or above it.
-- **Both lists are in the order of declaration,** and no category is listed twice.
+- **A tag has its true weight and evidence.** There's one piece of evidence for each rule that adds to its weight, in the order of the rules, with that rule's category and line.
+- **Positions are real.** A match's span holds one of its rule's phrases. It has a `nearby` span for each `within`, in order. Those spans, and any `negated_by` span, are the nearest that hold the right words, in reach and on the right side.
+- **Phrases and nearness never reach across a sentence boundary.** A phrase is found exactly where its tokens are in a row in one sentence, and the nearby and negating words of a match are in that sentence.
+- **A match is only left out where the cap says so.** For each part of an `and` in turn, evidence lists its first matches in the document's order, once each, and as many as the cap allows. Negated matches are only listed if that part has no others. `count()` is how many it would list with no cap.
+- **The cap changes no tag, weight or count,** nor which rules are evidence. A tagger starts with a cap of 100, and `with_cap` changes only that.
+- **Each part of a rule looks just where it should:** in the sections that its `in` names, or else in those that aren't skipped. Its matches, counts and near misses come from those sections alone.
+- **Words where a rule doesn't look never change what it finds.** Swap each sentence there for any other, and the rule matches, is negated or misses as before, with the same places and count.
+- **Near misses are true, and none is left out.** An unassigned category is a near miss exactly when it has evidence, or one of its own `match` rules was blocked by a veto or negated. Each has the true reason and evidence, and a vetoed one has every veto that matched on it or above it.
+- **Tags and near misses are each in the order that their categories were declared,** and no category is listed twice.
 
-Of a `Document` and a `SectionedDocument`, it's proved that each token is in its text at the offset that's kept for it, and that `byte_range` starts with a span's first token and ends with its last.
-
-**No sentence has words from two sections.** Adding a section adds just its own sentences, under its name, and changes no earlier one. A mail starts with its subject's sentences, and each later one is all from one run of lines, and has that run's section. Dividing the message into those runs is only tested.
+These are proved of documents:
+- **A span's bytes have its words at both ends.** In a `Document` or a `SectionedDocument`, the text has the span's first token where `byte_range` starts, and its last token where it ends. If a word is in the text more than once, pointing to the right one is only tested.
+- **No sentence has words from two sections.** Adding a section adds just its own sentences, under its name, and changes no earlier one. A mail starts with its subject's sentences. Its message is divided into runs of lines, and each sentence comes from one run and has that run's section. Finding those runs is only tested.
 
 Where the proofs stop:
-- They start from the rules as they were read, and from the sentences and sections that are tagged. Two tokens count as the same word if `word_key` says so.
-- They cover calls that return. That `tag`, `tag_sections` and `mail` don't panic is only tested.
+- They start once the rule file has been read, and the text split into sections, sentences and tokens. Those steps are only tested, and so is deciding which tokens are the same word. A mistake there can still lose a veto or a negation.
+- They cover calls that return. That parsing, splitting and tagging don't panic is only tested.
 
 ## What's checked at run time
 The proofs rely on holding a parent's contest before its child's, and rivals' together. That order is checked each time rules are parsed.
 
 ## What's only tested
-- **Reading a rule file,** which includes what each phrase, list, `exclusive`, `minimum`, `in` and `skip` stands for, and which files are refused.
+- **Reading a rule file,** which includes its weights, priorities, minimums and distances, what each phrase, list, `exclusive`, `in` and `skip` stands for, each rule's line, and which files are refused.
 - **Splitting text** into sentences and tokens, and ignoring case, apostrophes and how an accent is encoded.
 - **Splitting a mail:** which section each line is in, where its `>` signs end, and that none of its words is lost.
 - **Details of a report:** which of two equally near words is given, which of several `unless` parts or winning rivals is named, that a category's vetoes come in order and once each, and that none of those depends on the cap, or on words where the rule doesn't look. So are `report.has`, `report.categories` and `quote`.
