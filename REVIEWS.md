@@ -46,3 +46,47 @@ Each of these follows README.md or NOTES.md, or isn't ruled out, but could hurt 
 - **New words can be skipped with no near miss.** Under `skip quoted, signature`, "I want a refund" gives an empty report if it follows a `--` divider or `-----Original Message-----`, or is a P.S. below a signature. So does a line that a mailbox file has escaped as `>From …`.
 
 The limits that the owner has already accepted are as NOTES.md gives them: "Mr.", "Node.JS", "123.Refund", "İADE" and full-width letters.
+
+## 2027-01-07, a second look
+This review looked where the one above didn't, at the same code, and saw three more bugs. Figures are from an optimized build, under the cap of 100.
+
+### What was tried
+- Evidence against a model written from README.md and NOTES.md, on 5,000 random rule files with overlapping lists, sections and mixed line endings, under four caps and none. Spans, bytes, nearby and negating words, ties, counts, lines and the order of vetoes all agreed.
+- 5,000 random hierarchies with exclusive groups and many ties. Just the circular ones were refused, and the rest had the right winners.
+- The package from another project, by `stet add`: README.md's two programs, a tokenizer that gives empty tokens, empty sections, and 2,000 tasks that share a tagger. All were right.
+- The time to split each of 1,296 pairs of awkward characters, repeated. Also 200,000 sections, a list of 500,000 phrases, 240,000 exclusive pairs, and an `and` of 50,000 parts, which each took under a second.
+- About 120 texts, mails and rule files by hand, with forms, links, pasted text and a dozen languages.
+
+### Bugs, worst first
+**1. A text of 1 MB can take nearly two minutes to split, whatever the rules.** The text is ‼ (U+203C) and a zero-width joiner (U+200D), repeated.
+
+| Pairs | Size | Time to split |
+|-|-|-|
+| 40,000 | 240 KB | 6 s |
+| 83,000 | 498 KB | 25 s |
+| 166,000 | 996 KB | 106 s |
+
+It should take well under a second, as 1 MB of ‼ alone does (0.02 s). README.md lists the worst costs of a hostile document of that size, and none is this slow, or applies to every rule file. ⁉ (U+2049), 〰 (U+3030) and 〽 (U+303D) are as slow as ‼ at 5,000 pairs, in a mail's message. Nobody would type this, but any stranger can mail it.
+
+**2. The ellipsis ⋯ (U+22EF) doesn't end a sentence, so nearness and negation reach across it.** README.md says that an ellipsis ends one, and Chinese text often has this one.
+
+| Rule | Text | Right answer | The program gave |
+|-|-|-|-|
+| `match "退款" unless within 5 after "不"` | `還是不行⋯⋯退款吧` ("Still no good… refund it") | assigned | negated |
+| `match "取消" within 5 before "帳號"` | `訂單已取消⋯⋯帳號要保留` ("The order is canceled… keep the account") | no tag | assigned |
+
+The right answers are what it gives with `……` (U+2026), which looks the same in a Chinese font, or with `...`. The vertical ellipsis ︙ (U+FE19) gives the same wrong answers.
+
+**3. One rule can take nearly twice the memory that README.md gives as the worst for a document's tokens.** The rules are `list l0 = "$"`, the same for l1 to l3, and `category a { match (l0 or l1 or l2 or l3) within 1 of l0 }`. A million `$` signs peak at 601 MB. README.md gives 370 MB for that document and four lists, and `match l0 within 1 of l0`, which means the same, takes 351 MB.
+
+README.md also says that more than four lists share a word's places, and take 160 MB. Take five lists, each with `"$"` and the first 1, 10, 100, 1,000 or 10,000 of `"w0"` to `"w9999"`. A document that has those words once, and is filled to 1 MB with `$`, takes 399 MB under `match l0`, and 699 MB under the rule above with all five in its choice. This is minor, but a user might set a memory limit by that table.
+
+### For the owner to decide
+Each of these follows README.md or NOTES.md, or isn't ruled out, but could hurt a user. They use the demo's rules, unless they give others.
+- **A shorter synonym escapes a negation.** `match ("refund" or "full refund") unless within 1 after "no"` tags `no full refund`, since "refund" is two words from "no".
+- **Phrases and negation cross a comma, and the lines of a form.** `I want a refund, policy number 123` is vetoed by "refund policy", and so is `I want a refund` above a line `Policy number: 123`. `No, cancel my account` is negated, and so is `Urgent: no` above `Request: cancel my account`.
+- **Some sentence ends will surprise a reader.** The `?` in a link ends one, so `"site" within 9 before "down"` misses `The site example.com/?p=1 is down`. ❗ and ❓ don't, so `No❗ Cancel my account` is negated, though with ‼️ it's tagged. A line of `=` signs doesn't end one either, though a line of dashes does.
+- **A phrase silently loses its punctuation.** `".NET"` matches `net price`, `"A-"` matches `a refund`, and `"5*"` matches `5 days`. With curly quotes in the middle, `list l = "refund”, “money back"` is accepted as one phrase, and matches neither.
+- **A word with something attached is another word.** `The site's down` gives an empty report. "annulation" misses `l'annulation`, and "iPhone" misses the Korean `iPhone이`. "إلغاء" misses `إلغـــاء`, which is only stretched.
+- **Some marks inside a word split it.** Armenian puts its question mark there, so "վերադարձ" misses `վերադա՞րձ`. A soft hyphen or a word joiner beside the apostrophe of `Don't cancel my account` hides the negation, and `leaving` is assigned.
+- **CR CR LF counts as a blank line.** In text whose line ends were converted twice, `I don't` above `want a refund` is tagged as a refund.
