@@ -9,15 +9,18 @@ const list_size = 5_000
 // This leaves room for a machine that's much slower.
 const time_limit = 20s
 
+// No text of up to 1 MB may take this long under one plain rule. Each takes a few hundredths of it.
+const split_limit = 1s
+
 data Wrong { what: Text }
 data Slow { what: Text }
 
-fn check(what: Str, is_right: Bool, start: MonotonicTime) {
+fn check(what: Str, is_right: Bool, start: MonotonicTime, limit: Duration = time_limit) {
   if not is_right { fail Wrong { what } }
 
   time = Clock.monotonic() - start
   Console.print("{what}: {time}")
-  if time > time_limit { fail Slow { what } }
+  if time > limit { fail Slow { what } }
 }
 
 // Every rule shares a common word and a long list, and all the categories are exclusive.
@@ -58,6 +61,23 @@ fn check_long_mail() {
     evidence = tagger.tag_sections(mail.sections).tags[0].evidence[0]
     is_last = mail.byte_range(evidence.matches[0].span) == (message.size + 1, message.size + 2)
     check("a mail with {what}", evidence.count() == 1 and is_last, start)
+  }
+}
+
+// These marks are emoji too, so joiners make one grapheme of them all.
+fn check_joined_marks() {
+  tagger = Tagger.parse(`category outage { match "down" veto "scheduled maintenance" }`)
+  for mark in ['‼', '⁉', '〰', '〽'] {
+    text = "{mark}\u{200d}".repeat(166_000) + " down"
+    var start = Clock.monotonic()
+    sentences = Document(text).sentences
+    var is_right = sentences == [["down"]] and tagger.tag(sentences).has("outage")
+    check("a text of joined {mark}", is_right, start, split_limit)
+
+    start = Clock.monotonic()
+    sections = SectionedDocument.mail("", text).sections
+    is_right = sections.sentences == [["down"]] and tagger.tag_sections(sections).has("outage")
+    check("a mail of joined {mark}", is_right, start, split_limit)
   }
 }
 
@@ -129,5 +149,6 @@ fn main() {
   )
 
   check_long_mail()
+  check_joined_marks()
   check_minimums()
 }
