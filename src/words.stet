@@ -8,16 +8,19 @@ pub spec fn joined(parts: [Str]) -> [u8] { parts.flat_map(part => part.bytes) }
 pub fn pieces(text: Str) -> List<Str> {
   claim joined(result) == text.bytes
 
-  var all = List<Str>(), start: Size = 0, at: Size = 0
+  var all = List<Str>(), start: Size = 0, at: Size = 0, grapheme_end: Size = 0
 
   // `last` is the latest letter or digit of the word in progress, if there is one.
   var last: Char? = none
   while at < text.size {
     invariant start <= at <= text.size and joined(all) == text.bytes[..start]
 
-    grapheme = first_grapheme(text[at..])
-    c = grapheme.chars.first() else panic("a grapheme isn't empty")
-    end = at + grapheme.size
+    // A grapheme can have any number of parts, so its end is only looked for once.
+    if at == grapheme_end { grapheme_end += unicode.first_graphemes(text[at..], 1).size }
+
+    part = first_part(text[at..grapheme_end])
+    c = part.chars.first() else panic("a part of a grapheme isn't empty")
+    end = at + part.size
     is_in_word = last is some(before) and continues_word(before, c, text[end..].chars.first())
     if not is_in_word and at > start {
       all.push(text[start..at])
@@ -35,13 +38,11 @@ pub fn pieces(text: Str) -> List<Str> {
 // Unicode joins a few signs, such as the Arabic end of a verse, to whatever comes next. That
 // mustn't split a word or hide a period. So those that aren't letters stand alone, and the rest
 // stop short of any punctuation or space.
-fn first_grapheme(text: Str) -> Str {
-  if text.chars.first() is some(first) and unicode.category(first).label == "Cf" {
-    return text[..first.utf8_size()]
-  }
-
-  grapheme = unicode.first_graphemes(text, 1)
+fn first_part(grapheme: Str) -> Str {
   if grapheme.size == 1 { return grapheme }
+  if grapheme.chars.first() is some(first) and unicode.category(first).label == "Cf" {
+    return grapheme[..first.utf8_size()]
+  }
 
   for (at, c) in unicode.char_indices(grapheme) {
     is_gap = is_apostrophe(c) or unicode.category(c).label[0] is 'P' | 'Z'
