@@ -67,3 +67,38 @@ test "a sentence ends whatever is on either side" (first: Text, second: Text, se
   check_boundary(first, second)
   for pair in awkward_texts(seed).chunks(2) { check_boundary(pair[0], pair[1]) }
 }
+
+fn bullets() -> List<Text> {
+  var all = List<Text>()
+  for selector in ["", "\u{fe0e}", "\u{fe0f}"] {
+    for key in "0123456789#*".chars { all.push("{key}{selector}\u{20e3}") }
+    for (first, last) in [(0x2139, 0x2139), (0x2460, 0x24ff), (0x2776, 0x2793)] {
+      for code in first..=last {
+        sign = Char.of(u32(code)) else panic("these are all characters")
+        all.push("{sign}{selector}")
+      }
+    }
+  }
+
+  all
+}
+
+fn check_bullet(before: Str, bullet: Text, after: Str) {
+  sentences = Document("{before}{bullet}{after}").sentences
+  expect sentences == Document("{before} {bullet} {after}").sentences
+  expect sentences.any(tokens => tokens.has(bullet))
+}
+
+test "each bullet is a token of its own, even beside what can be inside a word" {
+  word = each("no", "NO", "12")
+  link = each("", ".", ",", "'", "_", "\u{ad}")
+  for bullet in bullets() { check_bullet(word + link, bullet, link + word) }
+}
+
+test "a bullet splits any text as it would with spaces around it" (text: Text, seed: u64) {
+  all = bullets()
+  var rng = random.new(seed)
+  for other in awkward_texts(seed) + [text, "\u{d4e}", "‼\u{200d}"] {
+    for bullet in ["1️⃣", "ℹ️", all[rng.below(all.size)]] { check_bullet(other, bullet, "a{other}") }
+  }
+}
