@@ -30,6 +30,7 @@ SPEC.md is silent on these. Each says what was decided.
 12. No category is ever assigned with less weight than its minimum.
 13. Minimums change no answer from a rule file that has none.
 14. The time to split a text grows only in step with its size, whatever characters it has.
+15. A keycap, ℹ️ or an enclosed number is a token of its own, and never hides the word on either side of it.
 
 ## Other rules
 - Of two nearby words that are equally near, the one before the match is reported, and then the shorter phrase. If several `unless` parts apply, the first one that's written is reported.

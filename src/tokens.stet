@@ -89,7 +89,7 @@ pub fn Tokens.within(text: Str, stretches: [Stretch]) -> Tokens {
         is_line_blank = true
       } else if piece.chars.first() is some(first) and ends_sentence(first) {
         starts_sentence = true
-      } else if piece.chars.any(is_token_char) {
+      } else if piece.chars.any(is_token_char) or words.starts_with_bullet(piece) {
         found.push(piece, offset, starts_sentence)
         starts_sentence = false
         is_line_blank = false

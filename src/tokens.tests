@@ -87,10 +87,10 @@ test "no sign hides the end of a sentence or a word" {
   expect split("no{sign} refund")[0].last() == "refund"
 }
 
-// The exception is the dotless i, whose capital is a plain I.
+// The exceptions are the dotless i, whose capital is a plain I, and ℹ, which is a bullet.
 test "each letter is the same word in either case, and however its accent is encoded" {
   for letter in chars_with("LC") {
-    if letter == 'ı' { continue }
+    if letter is 'ı' | 'ℹ' { continue }
 
     word = "a{letter}b"
     for typed in [unicode.upper(word), unicode.lower(word), unicode.nfd(word)] {

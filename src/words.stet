@@ -21,13 +21,14 @@ pub fn pieces(text: Str) -> List<Str> {
     part = first_part(text[at..grapheme_end])
     c = part.chars.first() else panic("a part of a grapheme isn't empty")
     end = at + part.size
-    is_in_word = last is some(before) and continues_word(before, c, text[end..].chars.first())
+    is_word_part = starts_with_word(part)
+    is_in_word = last is some(before) and (is_word_part or joins_words(before, c, text[end..]))
     if not is_in_word and at > start {
       all.push(text[start..at])
       start = at
     }
 
-    if is_word_char(c) { last = c } else if not is_in_word { last = none }
+    if is_word_part { last = c } else if not is_in_word { last = none }
     at = end
   }
 
@@ -37,7 +38,7 @@ pub fn pieces(text: Str) -> List<Str> {
 
 // Unicode joins a few signs, such as the Arabic end of a verse, to whatever comes next. That
 // mustn't split a word or hide a period. So those that aren't letters stand alone, and the rest
-// stop short of any punctuation or space.
+// stop short of any punctuation, space or bullet.
 fn first_part(grapheme: Str) -> Str {
   if grapheme.size == 1 { return grapheme }
   if grapheme.chars.first() is some(first) and unicode.category(first).label == "Cf" {
@@ -46,17 +47,16 @@ fn first_part(grapheme: Str) -> Str {
 
   for (at, c) in unicode.char_indices(grapheme) {
     is_gap = is_apostrophe(c) or unicode.category(c).label[0] is 'P' | 'Z'
-    if at > 0 and is_gap { return grapheme[..at] }
+    if at > 0 and (is_gap or starts_with_bullet(grapheme[at..])) { return grapheme[..at] }
   }
 
   grapheme
 }
 
-fn continues_word(before: Char, c: Char, next: Char?) -> Bool {
-  if is_word_char(c) { return true }
-
-  after = next else return false
-  is_word_char(after) and match c {
+// Whether `c`, which isn't a letter or a digit, makes one word of what's on either side.
+fn joins_words(before: Char, c: Char, rest: Str) -> Bool {
+  after = rest.chars.first() else return false
+  starts_with_word(rest) and match c {
     '_' | '\u{ad}' | '\u{2060}' => true  // The last two are invisible joiners.
     ',' => before.is_digit() and after.is_digit()
 
@@ -68,6 +68,23 @@ fn continues_word(before: Char, c: Char, next: Char?) -> Bool {
 
 // These are all typed for an apostrophe. Unicode calls the two accents symbols, and ʼ a letter.
 pub fn is_apostrophe(c: Char) -> Bool { c is '\'' | '’' | '‘' | '‛' | 'ʼ' | '′' | '＇' | '´' | '`' }
+
+// Unicode calls most of these digits or letters, but people type them right against a word. A
+// keycap starts with a plain character, so only what follows that tells them apart.
+pub fn starts_with_bullet(text: Str) -> Bool {
+  first = text.chars.first() else return false
+  match first {
+    'ℹ' | '①'..='⓿' | '❶'..='➓' => true
+    '0'..='9' | '#' | '*' => keycap_ends.any(end => text[1..].starts_with(end))
+    else => false
+  }
+}
+
+const keycap_ends = ["\u{20e3}", "\u{fe0e}\u{20e3}", "\u{fe0f}\u{20e3}"]
+
+fn starts_with_word(text: Str) -> Bool {
+  text.chars.first() is some(first) and is_word_char(first) and not starts_with_bullet(text)
+}
 
 // It takes a dictionary to find the words of a script that has no spaces. So each of its characters
 // stands alone, and a word in a rule is matched as a phrase of them.
