@@ -52,6 +52,24 @@ test "nothing reaches across the sentence mark of another script" {
   expect tag("No{mark} I want a refund").has("billing/refund")
 }
 
+test "nothing reaches across the ellipses of Chinese text" {
+  ellipsis = each("⋯⋯", "︙")
+  refund = Tagger.parse(`category a { match "退款" unless within 5 after "不" }`)
+  sentences = Document("還是不行{ellipsis}退款吧").sentences
+  expect sentences.map(words => words.size) == [4, 3]
+  expect refund.tag(sentences).tags[0].evidence[0].matches.map(found => found.span) == [at(1, 0, 2)]
+
+  leaving = Tagger.parse(`category a { match "取消" within 5 before "帳號" }`)
+  expect leaving.tag(Document("訂單已取消{ellipsis}帳號要保留").sentences)
+    == Report { tags: [], near_misses: [] }
+
+  expect Tagger.parse("category a \{ match \"wait{each("⋯", "︙")}what\" }") fails RuleError {
+    line: 1,
+    column: 20,
+    ..,
+  }
+}
+
 test "a negated match is a near miss" {
   found = Match { span: at(0, 4, 5), nearby: [at(0, 2, 3)], negated_by: at(0, 1, 2) }
   evidence: List<Evidence> = [Evidence { category: "billing/refund", line: 8, matches: [found] }]
