@@ -25,9 +25,10 @@ fn chars_with(property: Str) -> List<Char> {
   chars
 }
 
-test "the marks that end a sentence are Unicode's, and the ellipsis" {
-  ends = chars_with("Sentence_Terminal") + ['…']
-  wrong = chars_with("P").filter(mark => (split("no{mark} refund").size == 2) != ends.has(mark))
+test "the marks that end a sentence are Unicode's, and the ellipses" {
+  ends = chars_with("Sentence_Terminal") + ['…', '⋯', '︙']
+  marks = chars_with("P") + chars_with("S")
+  wrong = marks.filter(mark => (split("no{mark} refund").size == 2) != ends.has(mark))
   expect wrong == []
 }
 

@@ -56,6 +56,17 @@ test "any apostrophe can stand for any other, wherever it is" (seed: u64) {
   }
 }
 
+test "any ellipsis splits a text as … does, wherever it is" (seed: u64) {
+  for pair in awkward_texts(seed).chunks(2) {
+    for first in [pair[0], "{pair[0]}\u{d4e}"] {
+      usual = Document("{first}…{pair[1]}").sentences
+      for other in ["⋯", "︙"] {
+        expect Document("{first}{other}{pair[1]}").sentences == usual
+      }
+    }
+  }
+}
+
 fn check_boundary(first: Str, second: Str) {
   apart = Document(first).sentences + Document(second).sentences
   for boundary in [".\n", "!\n", "?\n", "。\n", "\n\n"] {
