@@ -120,7 +120,7 @@ fn starts_with_one_of(piece: Str, set: Str) -> Bool {
 }
 
 fn ends_sentence(c: Char) -> Bool {
-  if c is '…' | '\u{2029}' { return true }  // The second separates paragraphs.
+  if words.is_ellipsis(c) or c == '\u{2029}' { return true }  // That separates paragraphs.
 
   unicode.category(c).label[0] == 'P'
     and terminals.chunks(2).any(range => range[0] <= Int(c) <= range[1])

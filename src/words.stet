@@ -46,7 +46,7 @@ fn first_part(grapheme: Str) -> Str {
   }
 
   for (at, c) in unicode.char_indices(grapheme) {
-    is_gap = is_apostrophe(c) or unicode.category(c).label[0] is 'P' | 'Z'
+    is_gap = is_punctuation(c) or unicode.category(c).label[0] == 'Z'
     if at > 0 and (is_gap or starts_with_bullet(grapheme[at..])) { return grapheme[..at] }
   }
 
@@ -65,6 +65,13 @@ fn joins_words(before: Char, c: Char, rest: Str) -> Bool {
     else => is_apostrophe(c)
   }
 }
+
+fn is_punctuation(c: Char) -> Bool {
+  unicode.category(c).label[0] == 'P' or is_apostrophe(c) or is_ellipsis(c)
+}
+
+// Chinese text often has the second, which Unicode calls a symbol.
+pub fn is_ellipsis(c: Char) -> Bool { c is '…' | '⋯' | '︙' }
 
 // These are all typed for an apostrophe. Unicode calls the two accents symbols, and ʼ a letter.
 pub fn is_apostrophe(c: Char) -> Bool { c is '\'' | '’' | '‘' | '‛' | 'ʼ' | '′' | '＇' | '´' | '`' }
