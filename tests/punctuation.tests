@@ -1,0 +1,48 @@
+// Punctuation at the ends of a phrase.
+
+import tagrules { Document, Tagger }
+
+fn rule(phrase: Str) -> Text { "category a \{ match \"{phrase}\" }" }
+
+fn refusal(rules: Str) -> Text {
+  _ = Tagger.parse(rules) catch e { return "{e.line}:{e.column}: {e.message}" }
+  "accepted"
+}
+
+fn ignored(column: Int, mark: Char, end: Str) -> Text {
+  "1:{column}: the `{mark}` at the {end} of this phrase would be ignored, since documents drop it"
+}
+
+test "a phrase that would lose the punctuation at an end is refused" {
+  expect refusal(rule(".NET")) == ignored(20, '.', "start")
+  expect refusal(rule("refund*")) == ignored(20, '*', "end")
+  expect refusal(rule("_id")) == ignored(20, '_', "start")
+  expect refusal(rule("help!")) == ignored(20, '!', "end")
+  expect refusal(rule(" -1")) == ignored(20, '-', "start")
+  expect refusal(rule("help?! ")) == ignored(20, '!', "end")
+}
+
+test "that goes for every phrase in a rule file" {
+  expect refusal(`list l = "ok", "A-"`) == ignored(16, '-', "end")
+  expect refusal(`category a { match "x" veto "Inc." }`) == ignored(29, '.', "end")
+  expect refusal(`category a { match "x" within 1 of ("y" or "z!") }`) == ignored(44, '!', "end")
+  expect refusal(`category a { match "x" unless within 1 of "no," }`) == ignored(43, ',', "end")
+}
+
+test "a phrase may have tokens at its ends, and punctuation between its words" {
+  phrase = each("C#", "C++", "5%", "@acme", "e-mail", "don't", "example.com", " refund ", "*️⃣")
+  expect Tagger.parse(rule(phrase)).tag(Document(phrase).sentences).has("a")
+}
+
+fn at_spaces(text: Str) -> List<List<Text>> { [text.words().map(word => Text(word))] }
+
+test "a caller's own tokenizer may keep the punctuation" {
+  tagger = Tagger.parse_with(rule(".NET"), at_spaces)
+  expect tagger.tag(at_spaces(".NET")).has("a") and not tagger.tag(at_spaces("net")).has("a")
+}
+
+fn as_document(text: Str) -> List<List<Text>> { Document(text).sentences }
+
+test "a caller's own tokenizer may drop it too" {
+  expect Tagger.parse_with(rule(".NET"), as_document).tag(as_document("net")).has("a")
+}
