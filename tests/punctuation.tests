@@ -1,6 +1,7 @@
 // Punctuation at the ends of a phrase.
 
 import tagrules { Document, Tagger }
+import unicode
 
 fn rule(phrase: Str) -> Text { "category a \{ match \"{phrase}\" }" }
 
@@ -32,6 +33,31 @@ test "that goes for every phrase in a rule file" {
 test "a phrase may have tokens at its ends, and punctuation between its words" {
   phrase = each("C#", "C++", "5%", "@acme", "e-mail", "don't", "example.com", " refund ", "*️⃣")
   expect Tagger.parse(rule(phrase)).tag(Document(phrase).sentences).has("a")
+}
+
+// Every punctuation mark and symbol that a phrase can hold, and the apostrophe that's a letter.
+fn marks() -> List<Char> {
+  var all: List<Char> = ['ʼ']
+  for code in 0..0x20000 {
+    c = Char.of(u32(code)) else continue
+    if unicode.is_punctuation_or_symbol(c) and c != '"' { all.push(c) }
+  }
+
+  all
+}
+
+fn check_mark(phrase: Str, mark: Char, end: Str) {
+  is_lost = Document(phrase).sentences == [["no"]]
+  expect refusal(rule(phrase)) == if is_lost { ignored(20, mark, end) } else { "accepted" }
+}
+
+test "a mark at the end of a phrase either counts or is refused" {
+  set_time_limit(120s)
+  space = each("", " ", "\u{a0}\u{200e}")
+  for mark in marks() {
+    check_mark("{space}{mark}{space}no", mark, "start")
+    check_mark("no{space}{mark}{space}", mark, "end")
+  }
 }
 
 fn at_spaces(text: Str) -> List<List<Text>> { [text.words().map(word => Text(word))] }
