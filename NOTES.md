@@ -37,7 +37,7 @@ SPEC.md is silent on these. Each says what was decided.
 - A rule's negated matches are left out if the same part of it has another match that stands. A negated rule is only reported if its category has no other evidence, and a negated veto never is.
 - A vetoed near miss is reported for the category whose own rule matched, with the nearest category's vetoes first.
 - Tags and near misses are in the order that their categories were declared, and evidence in the order of the rules. A rule's matches are listed for each part of its `and` in turn, so a place that meets two parts is there twice, and counts twice.
-- A phrase is refused if it has no words or a sentence ends inside it. It can't contain a double quote or a line break. A line of a rule file ends at LF, CR LF or CR.
+- A phrase is refused if it has no words or a sentence ends inside it, and those errors come before one about punctuation at its ends. That one shows the outermost mark, at the start if both ends have one, and looks past invisible characters as well as spaces. A phrase can't contain a double quote or a line break. A line of a rule file ends at LF, CR LF or CR.
 - A weight is from 1 to 4,294,967,295, a distance is at least 1, and a priority may be negative.
 - A minimum is written in plain digits, so `2.5` and `1,000` are refused, at that number. One that the category's rules could never add up to is accepted.
 - In a rule file, names of lists, categories and sections are made of letters, digits, `_` and `-`, and their case counts. A document's section can have any name, but only the parts with no `in` look in one that the file doesn't know.

@@ -49,7 +49,7 @@ pub type Tagger { book: Rulebook }
 pub fn Tagger.parse(rules: Str) -> Tagger fails RuleError {
   claim if succeeds { result.book.cap == 100 }
 
-  Tagger.parse_with(rules, tokens.split)
+  Tagger { book: rulebook.parse(rules, :standard) }
 }
 
 // Reads rules for use with a tokenizer of your own, such as one that stems words. `split` turns a
@@ -58,7 +58,7 @@ pub fn Tagger.parse_with(rules: Str, take split: fn(Str) -> List<List<Text>>) ->
     fails RuleError {
   claim if succeeds { result.book.cap == 100 }
 
-  Tagger { book: rulebook.parse(rules, split) }
+  Tagger { book: rulebook.parse(rules, :custom(split)) }
 }
 
 // Returns a tagger that lists at most `cap` matches for each part of a rule, in place of 100. With

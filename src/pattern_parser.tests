@@ -1,7 +1,5 @@
-import ./tokens
-
 fn read(text: Str) -> Pattern {
-  var input = syntax.open(text), vocabulary = Vocabulary.new(tokens.split)
+  var input = syntax.open(text), vocabulary = Vocabulary.new(:standard)
   while eat_keyword(edit input, "list") { vocabulary.read_list(edit input) }
   pattern = read_pattern(edit input, edit vocabulary)
   input.expect_end()

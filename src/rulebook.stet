@@ -17,7 +17,7 @@ import ./pattern_parser { read_pattern }
 import ./patterns { Cap, Pattern }
 import ./phrases { PhraseTable }
 import ./syntax { eat_keyword }
-import ./vocabulary { Vocabulary }
+import ./vocabulary { Tokenizer, Vocabulary }
 
 // Each rule's pattern has the same position in the index. A rule file doesn't set the cap.
 pub data Rulebook {
@@ -50,10 +50,10 @@ type Draft {
   skipped: Set<Text> = Set(),
 }
 
-pub fn parse(file: Str, take split: fn(Str) -> List<List<Text>>) -> Rulebook {
+pub fn parse(file: Str, take tokenizer: Tokenizer) -> Rulebook {
   text = syntax.with_line_feeds(file)
   var input = syntax.open(text)
-  var draft = Draft { vocabulary: Vocabulary.new(split), lines: LineIndex.new(text) }
+  var draft = Draft { vocabulary: Vocabulary.new(tokenizer), lines: LineIndex.new(text) }
   while input.skip_to_token() is not none { draft.read_statement(edit input) }
   if draft.open is some(id) {
     fail input.error("expected `\}` to close {draft.hierarchy.categories[id].path}")

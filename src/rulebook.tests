@@ -1,7 +1,5 @@
-import ./tokens
-
 fn refusal(text: Str) -> Text {
-  _ = parse(text, tokens.split) catch e { return "{e.line}:{e.column}: {e.message}" }
+  _ = parse(text, :standard) catch e { return "{e.line}:{e.column}: {e.message}" }
   "accepted"
 }
 
@@ -17,7 +15,7 @@ test "categories nest, and each rule knows its category and its line" {
     category spam { match "winner" }
     `
 
-  book = parse(text, tokens.split)
+  book = parse(text, :standard)
   expect book.contests.hierarchy.categories == [
     Category { path: "billing" },
     Category { path: "billing/refund", parent: 0, priority: -2 },
@@ -38,7 +36,7 @@ test "a file may be empty, and a name may be in any script" {
 test "a byte order mark is skipped" { expect refusal("\u{feff}category a \{}") == "accepted" }
 
 test "a comment ends at a carriage return" {
-  book = parse("category a \{ match \"a\" # Not for tests:\rveto \"test\"\n}", tokens.split)
+  book = parse("category a \{ match \"a\" # Not for tests:\rveto \"test\"\n}", :standard)
   expect book.rules.map(rule => rule.effect) == [:adds_weight(1), :vetoes]
 }
 
@@ -66,7 +64,7 @@ test "a number out of range is refused" {
 
 test "a minimum comes after any priority, and is that category's own" {
   text = `category a priority 2 minimum 4294967295 { category b {} } category c minimum 1{}`
-  expect parse(text, tokens.split).contests.hierarchy.categories == [
+  expect parse(text, :standard).contests.hierarchy.categories == [
     Category { path: "a", priority: 2, minimum: 4_294_967_295 },
     Category { path: "a/b", parent: 0 },
     Category { path: "c", minimum: 1 },

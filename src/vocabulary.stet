@@ -11,20 +11,22 @@ type Phrase = List<Text>
 
 type SynonymList { term: Term, phrases: List<Phrase> }
 
+// What splits documents: `Document`, or a caller's own function. Phrases are split the same way.
+pub type Tokenizer = standard | custom(fn(Str) -> List<List<Text>>)
+
 pub type Vocabulary {
   pub readonly table: PhraseTable,
-  split: fn(Str) -> List<List<Text>>,
+  tokenizer: Tokenizer,
   phrases: Map<Phrase, Term>,
   lists: Map<Text, SynonymList>,
   sections: Set<Text>,
 }
 
-// `split` has to split a phrase into the same tokens that it would have in a document.
-pub fn Vocabulary.new(take split: fn(Str) -> List<List<Text>>) -> Vocabulary {
+pub fn Vocabulary.new(take tokenizer: Tokenizer) -> Vocabulary {
   sections: List<Text> = [outline.subject, outline.body, outline.quoted, outline.signature]
   Vocabulary {
     table: PhraseTable.new(),
-    split,
+    tokenizer,
     phrases: Map(),
     lists: Map(),
     sections: Set.of(sections),
@@ -94,12 +96,34 @@ fn Vocabulary.eat_phrase(self, edit input: Scanner) -> Phrase? {
 
   start = syntax.next_offset(edit input)
   quoted = try syntax.eat_quoted(edit input)
-  match @split(quoted).filter(sentence => not sentence.is_empty()) {
+  sentences = match @tokenizer {
+    :standard => tokens.split(quoted)
+    :custom(split) => split(quoted)
+  }
+
+  match sentences.filter(sentence => not sentence.is_empty()) {
     [] => fail input.error_at(start, "this phrase has no words")
-    [words] => words.map(word => tokens.word_key(word))
+    [words] => {
+      if @tokenizer is :standard { refuse_outer_punctuation(input, start, quoted) }
+      words.map(word => tokens.word_key(word))
+    }
     else =>
       fail input.error_at(start, "a sentence ends inside this phrase, so it could never match")
   }
+}
+
+// Otherwise ".NET" would silently match "net", and "refund*" would pass for a wildcard.
+fn refuse_outer_punctuation(input: Scanner, start: Size, phrase: Str) {
+  (mark, side) = match tokens.outer_punctuation(phrase) {
+    (some(leading), _) => (leading, "start")
+    (_, some(trailing)) => (trailing, "end")
+    else => return
+  }
+
+  fail input.error_at(
+    start,
+    "the `{mark}` at the {side} of this phrase would be ignored, since documents drop it",
+  )
 }
 
 // Reads what follows the keyword in `sections title, notes`.

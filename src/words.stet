@@ -66,7 +66,7 @@ fn joins_words(before: Char, c: Char, rest: Str) -> Bool {
   }
 }
 
-fn is_punctuation(c: Char) -> Bool {
+pub fn is_punctuation(c: Char) -> Bool {
   unicode.category(c).label[0] == 'P' or is_apostrophe(c) or is_ellipsis(c)
 }
 

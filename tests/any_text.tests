@@ -2,6 +2,7 @@
 
 import random
 import tagrules { Document, Span, Tagger }
+import unicode
 
 // Characters that the tokenizer or the rule reader treats in some special way.
 const awkward: List<Char> = [
@@ -21,16 +22,24 @@ fn awkward_texts(seed: u64) -> List<Text> {
 
 fn as_phrase(text: Str) -> Text { text.replace("\"", "").replace("\n", "").replace("\r", "") }
 
+// Whether a document of one sentence has a mark before its first token, or after its last.
+fn has_outer_mark(document: Document) -> Bool {
+  (start, end) =
+    document.byte_range(Span { sentence: 0, start: 0, end: document.sentences[0].size })
+  margins = document.text[..start] + document.text[end..]
+  margins.chars.any(c => c == 'ʼ' or unicode.is_punctuation_or_symbol(c))
+}
+
 // A phrase is either refused, or matches all of a document that's made of it.
 fn check_phrase(text: Str) {
   phrase = as_phrase(text)
   document = Document(phrase)
   tagger = Tagger.parse("category a \{ match \"{phrase}\" }") catch _ {
-    expect document.sentences.size != 1
+    expect document.sentences.size != 1 or has_outer_mark(document)
     return
   }
 
-  expect document.sentences.size == 1
+  expect document.sentences.size == 1 and not has_outer_mark(document)
   whole = Span { sentence: 0, start: 0, end: document.sentences[0].size }
   report = tagger.tag(document.sentences)
   expect report.categories() == ["a"]
@@ -45,13 +54,14 @@ test "a phrase matches a document that's made of it" (text: Text, seed: u64) {
 
 test "any apostrophe can stand for any other, wherever it is" (seed: u64) {
   for text in awkward_texts(seed) {
-    phrase = as_phrase("'a{text}a'")
+    phrase = as_phrase("a{text}a")
     if Document(phrase).sentences.size != 1 { continue }
 
     tagger = Tagger.parse("category a \{ match \"{phrase}\" }")
-    report = tagger.tag(Document(phrase).sentences)
+    quoted = "'{phrase}'"
+    report = tagger.tag(Document(quoted).sentences)
     for other in ["’", "‘", "‛", "ʼ", "′", "＇"] {
-      expect tagger.tag(Document(phrase.replace("'", other)).sentences) == report
+      expect tagger.tag(Document(quoted.replace("'", other)).sentences) == report
     }
   }
 }
