@@ -56,3 +56,20 @@ test "memory doesn't grow with a document's size times what shares a word" (seed
 
   expect mentioned == 0 or mentioned == category_count
 }
+
+// Each document has as many tokens, but anything from one word to all different ones.
+test "that holds however often each word comes" {
+  set_time_limit(120s)
+  words = List.filled_by(repeat_count, n => "\"v{n}\"").join(", ")
+  rule = each(`match "wN" veto lN`, `match "wN" unless within 9999 of lN`)
+  file = "list common = {words} " + numbered("list lN = common, \"qN\" category cN \{ {rule} }")
+  tagger = Tagger.parse(file).with_cap(2)
+  for times in [repeat_count, 100, 9, 8, 7, 6, 5, 4, 3, 2, 1] {
+    document = Document(List.filled_by(repeat_count, n => "v{n / times} ").join("") + "w0 w1")
+    missed = tasks.isolated(limits: tasks.Limits { memory: memory_limit }, () => {
+      tagger.tag(document.sentences).near_misses.size
+    })
+
+    expect missed == 2
+  }
+}
