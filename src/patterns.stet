@@ -1,7 +1,7 @@
 // What a rule looks for, and how it's checked against one document.
 
 import ./phrases { Term }
-import ./places { Places }
+import ./places { Gathered, Places }
 import ./scopes { Scope }
 import ./spans { Reach, Span }
 
@@ -204,6 +204,7 @@ fn Clause.check(self, places: Places, cap: Cap?) -> Outcome? {
   var standing = Outcome { is_negated: false, matches: [] }
   var negated = Outcome { is_negated: true, matches: [] }
   anchors = @anchors(places)
+  gathered = @gather_neighbors(places, anchors.size)
   for at, anchor in anchors {
     invariant not standing.is_negated and negated.is_negated
     invariant standing.lists(@those_that_fit(places, anchors[..at], is_negated: false), cap)
@@ -218,7 +219,7 @@ fn Clause.check(self, places: Places, cap: Cap?) -> Outcome? {
 
     if not places.layout.is_in(@scope, anchor.sentence) { continue }
 
-    found = @match_at(places, anchor) else continue
+    found = @match_at(places, anchor, gathered) else continue
     if found.negated_by is none { standing.add(found, cap) } else { negated.add(found, cap) }
   }
 
@@ -285,7 +286,17 @@ fn Clause.anchors(self, places: Places) -> List<Span> {
   places.spans_of(@terms)
 }
 
-fn Clause.match_at(self, places: Places, anchor: Span) -> Match? {
+fn Clause.gather_neighbors(self, places: Places, anchor_count: Size) -> Gathered {
+  claim result.is_from(places)
+
+  var gathered = Gathered.new()
+  for need in @needs { gathered.prepare(places, need.terms, anchor_count) }
+  for negator in @negators { gathered.prepare(places, negator.terms, anchor_count) }
+  gathered
+}
+
+fn Clause.match_at(self, places: Places, anchor: Span, gathered: Gathered) -> Match? {
+  proved require gathered.is_from(places)
   claim (result is not none) == every need in @needs { need.is_near(places, anchor) }
   claim if result is some(found) {
     found.span == anchor
@@ -295,9 +306,9 @@ fn Clause.match_at(self, places: Places, anchor: Span) -> Match? {
   }
 
   var nearby = List<Span>()
-  for need in @needs { nearby.push(try need.nearest(places, anchor)) }
+  for need in @needs { nearby.push(try need.nearest(places, anchor, gathered)) }
   for negator in @negators {
-    if negator.nearest(places, anchor) is some(span) {
+    if negator.nearest(places, anchor, gathered) is some(span) {
       return Match { span: anchor, nearby, negated_by: span }
     }
   }
@@ -305,11 +316,12 @@ fn Clause.match_at(self, places: Places, anchor: Span) -> Match? {
   Match { span: anchor, nearby, negated_by: none }
 }
 
-fn Neighbor.nearest(self, places: Places, anchor: Span) -> Span? {
+fn Neighbor.nearest(self, places: Places, anchor: Span, gathered: Gathered) -> Span? {
+  proved require gathered.is_from(places)
   claim (result is not none) == @is_near(places, anchor)
   claim if result is some(span) { @is_nearest_at(places, anchor, span) }
 
-  places.nearest(@terms, anchor, @reach)
+  places.nearest(@terms, anchor, @reach, gathered)
 }
 
 // Returns lists of terms, such that a document needs a term from each list to match, or even to be

@@ -12,12 +12,16 @@ pub type Places {
   pub readonly layout: Layout,
   groups: List<SortedSpans>,
   of_term: Map<Term, List<GroupId>>,
+  size: Int,  // How many places were found, without their copies.
 }
   claim every _, ids in @of_term {
     not ids.is_empty() and every id in ids { id < @groups.size }
   }
 
 type GroupId = Size
+
+// This many copies of a place only take a few times the size of the document.
+const most_copies = 4
 
 // The same spans in two orders. Phrases differ in length, so the one that starts last needn't be
 // the one that ends last.
@@ -77,7 +81,8 @@ pub fn Places.new(
     every span: Span { result.has(term, span) == is_among(phrases, term, span) }
   }
 
-  var places = Places { layout, groups: [], of_term: Map() }
+  size = phrases.sum(phrase => phrase.spans.size)
+  var places = Places { layout, groups: [], of_term: Map(), size }
   merged = spans_by_owners(phrases)
   for terms, spans in merged {
     invariant every term: Term {
@@ -240,7 +245,18 @@ pub fn Places.count(self, terms: [Term]) -> Int {
   })
 }
 
-// Like `spans_of`, but only looks within a distance of the places of `others`.
+// Whether it's quicker to put these terms' places together than to search each of their groups this
+// many times. A list has many groups if it overlaps others in many ways.
+fn Places.is_scattered(self, terms: [Term], searches: Size) -> Bool {
+  terms.any(term => {
+    ids = @of_term.get(term) else return false
+
+    // Sorting a place takes about as long as 8 searches.
+    ids.size > 4 and searches / 8 > @count([term]) / ids.size
+  })
+}
+
+// Like `spans_of`, but may leave out what isn't within a distance of the places of `others`.
 pub fn Places.spans_beside(self, terms: [Term], others: [Term], reach: Reach) -> List<Span> {
   claim every span in result { @has_any(terms, span) }
   claim result.strictly_sorted((a, b) => a < b)
@@ -252,6 +268,8 @@ pub fn Places.spans_beside(self, terms: [Term], others: [Term], reach: Reach) ->
   }
 
   windows = windows_around(@spans_of(others), reach.distance)
+  if @is_scattered(terms, windows.size) { return @spans_of(terms) }
+
   var spans = List<Span>()
   ids = @groups_of(terms)
   for at, id in ids {
@@ -307,11 +325,48 @@ fn SortedSpans.ending_in(self, window: Window) -> List<Span> {
   copy @by_end[first..end]
 }
 
+// The places of scattered terms, copied into one group. Keeping these for every list would take too
+// much memory, so they only last while one clause is checked.
+pub type Gathered { of_terms: Map<List<Term>, SortedSpans>, size: Int }
+
+pub fn Gathered.new() -> Gathered { Gathered { of_terms: Map(), size: 0 } }
+
+pub spec fn Gathered.is_from(self, places: Places) -> Bool {
+  every terms, group in @of_terms {
+    every span: Span { group.by_start.has(span) == places.has_any(terms, span) }
+  }
+}
+
+// Gets ready for this many calls of `nearest` on these terms.
+pub fn Gathered.prepare(edit self, places: Places, terms: [Term], searches: Size) {
+  claim if (old self).is_from(places) { @is_from(places) }
+
+  if not places.is_scattered(terms, searches) or @of_terms.has(terms) { return }
+
+  // One clause can name any number of lists.
+  spans = places.spans_of(terms)
+  if @size + spans.size > most_copies * places.size { return }
+
+  @of_terms[terms] = SortedSpans.new(spans)
+  @size += spans.size
+}
+
 // Returns the place of one of these terms that's nearest to the anchor, if one is within reach.
-pub fn Places.nearest(self, terms: [Term], anchor: Span, reach: Reach) -> Span? {
+pub fn Places.nearest(
+  self,
+  terms: [Term],
+  anchor: Span,
+  reach: Reach,
+  gathered: Gathered,
+) -> Span? {
+  proved require gathered.is_from(self)
   claim if result is some(span) { @has_any(terms, span) and reach.covers(anchor, span) }
   claim every span: Span {
     if @has_any(terms, span) and reach.covers(anchor, span) { is_as_near(anchor, result, span) }
+  }
+
+  if gathered.of_terms.get(terms) is some(group) {
+    return nearer(anchor, group.nearest_earlier(anchor, reach), group.nearest_later(anchor, reach))
   }
 
   var best: Span? = none

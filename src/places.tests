@@ -7,7 +7,7 @@ fn at(start: Size, end: Size, sentence: Size = 1) -> Span { Span { sentence, sta
 
 fn nearest(spans: [Span], distance: Int, side: Side = :either) -> Span? {
   places = Places.new(spans.map(span => FoundPhrase { terms: [term], spans: [span] }))
-  places.nearest([term], anchor, Reach { distance, side })
+  places.nearest([term], anchor, Reach { distance, side }, Gathered.new())
 }
 
 test "distance is counted between the nearer ends, and neighbors are 1 apart" {

@@ -46,6 +46,27 @@ fn overlapping_lists() -> Text {
   text + `category last { match "x" within 1 after products }`
 }
 
+// List N has the words whose numbers have bit N set, so no two words are in just the same lists.
+fn check_scattered_lists() {
+  numbers = List.filled_by(1 << 15, n => n)
+  var rules = ""
+  for bit in 0..15 {
+    words = numbers.filter(n => ((n >> bit) & 1) == 1).map(n => "\"p{n}\"")
+    rules.add("list l{bit} = {words.join(", ")}\n")
+    rules.add("category c{bit} \{ match \"x\" within 1 after l{bit} ")
+    rules.add("match l{bit} within 2 before \"y\" }\n")
+  }
+
+  tagger = Tagger.parse(rules)
+  text = numbers.map(n => if n % 4 == 1 { "p{n} x y. " } else { "p{n} x. " }).join("")
+  for times in [1, 5] {
+    start = Clock.monotonic()
+    evidence = tagger.tag(Document(text.repeat(times)).sentences).tags[0].evidence
+    is_right = evidence.map(piece => piece.count()) == [times << 14, times << 13]
+    check("lists that overlap in every way, {times} of each word", is_right, start)
+  }
+}
+
 // Each message is about 1 MB, and is followed by the only line that the rule looks at.
 fn check_long_mail() {
   tagger = Tagger.parse(`skip quoted, signature category a { match "x" }`)
@@ -148,6 +169,7 @@ fn main() {
     start,
   )
 
+  check_scattered_lists()
   check_long_mail()
   check_joined_marks()
   check_minimums()
