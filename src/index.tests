@@ -8,7 +8,10 @@ fn terms(letters: Str) -> List<Term> { letters.bytes.map(letter => Term { number
 fn places_of(letters: Str) -> Places {
   all = terms(letters)
   Places.new(List.filled_by(all.size, start => {
-    FoundPhrase { terms: [all[start]], spans: [Span { sentence: 0, start, end: start + 1 }] }
+    FoundPhrase {
+      terms: all[start..start + 1],
+      spans: [Span { sentence: 0, start, end: start + 1 }],
+    }
   }))
 }
 

@@ -7,10 +7,11 @@ fn terms(letters: Str) -> List<Term> { letters.bytes.map(letter => Term { number
 fn at(start: Size, sentence: Size = 0) -> Span { Span { sentence, start, end: start + 1 } }
 
 fn places_in(text: Str) -> Places {
+  sentences = text.split('.').map(terms)
   var phrases = List<FoundPhrase>()
-  for sentence, letters in text.split('.').list() {
-    for start, term in terms(letters) {
-      phrases.push(FoundPhrase { terms: [term], spans: [at(start, sentence)] })
+  for sentence, words in sentences {
+    for start in 0..words.size {
+      phrases.push(FoundPhrase { terms: words[start..start + 1], spans: [at(start, sentence)] })
     }
   }
 

@@ -5,8 +5,9 @@ import ./spans { Span }
 // Stands for a phrase or a synonym list that rules refer to.
 pub data Term { number: Size }
 
-// Every place of one phrase in a document, and the terms that it belongs to.
-pub data FoundPhrase { terms: List<Term>, spans: List<Span> } where not spans.is_empty()
+// Every place of one phrase in a document, and the terms that it belongs to. Those are borrowed
+// from the table, since each of a document's words may be in any number of lists.
+pub data FoundPhrase { terms: [Term], spans: List<Span> } where not spans.is_empty()
 
 pub spec fn is_among(phrases: [FoundPhrase], term: Term, span: Span) -> Bool {
   any phrase in phrases { phrase.terms.has(term) and phrase.spans.has(span) }

@@ -23,6 +23,9 @@ type GroupId = Size
 // This many copies of a place only take a few times the size of the document.
 const most_copies = 4
 
+// Beyond those, this many may be made for a whole document. They take about 10 MB.
+const spare_copies = 100_000
+
 // The same spans in two orders. Phrases differ in length, so the one that starts last needn't be
 // the one that ends last.
 type SortedSpans { by_start: List<Span>, by_end: List<Span> }
@@ -118,6 +121,7 @@ fn spans_by_owners(phrases: [FoundPhrase]) -> SpansByOwners {
     for term in phrase.terms { phrase_counts.increment(term) }
   }
 
+  has_room = phrases.sum(spare_copies_wanted) <= spare_copies
   var merged = SpansByOwners()
   for at, phrase in phrases {
     invariant every term: Term {
@@ -126,10 +130,17 @@ fn spans_by_owners(phrases: [FoundPhrase]) -> SpansByOwners {
       }
     }
 
-    give(edit merged, owners_of(phrase, phrase_counts), phrase.spans)
+    give(edit merged, owners_of(phrase, phrase_counts, has_room), phrase.spans)
   }
 
   merged
+}
+
+// An ordinary ticket is tagged fastest if each term has its own copy of a rare phrase's places,
+// however many terms that is.
+fn spare_copies_wanted(phrase: FoundPhrase) -> Int {
+  is_wanted = phrase.terms.size > most_copies and phrase.spans.size <= 4
+  if is_wanted { phrase.terms.size * phrase.spans.size } else { 0 }
 }
 
 fn give(edit merged: SpansByOwners, owners: [List<Term>], spans: [Span]) {
@@ -154,13 +165,18 @@ fn give(edit merged: SpansByOwners, owners: [List<Term>], spans: [Span]) {
 
 // Splits a phrase's terms into sets, each of which gets one copy of its places. Any split gives the
 // right answers. More copies take more memory, but fewer leave a term with more groups to search.
-fn owners_of(phrase: FoundPhrase, phrase_counts: Map<Term, Int>) -> List<List<Term>> {
+fn owners_of(
+  phrase: FoundPhrase,
+  phrase_counts: Map<Term, Int>,
+  has_room: Bool,
+) -> List<List<Term>> {
   claim every term: Term {
     phrase.terms.has(term) == any terms in result { terms.has(term) }
   }
 
-  // Then the copies only take a few times the size of the document, or else of the rule file.
-  if min(phrase.terms.size, phrase.spans.size) <= 4 { return phrase.terms.map(term => [term]) }
+  if phrase.terms.size <= most_copies or (has_room and spare_copies_wanted(phrase) > 0) {
+    return phrase.terms.map(term => [term])
+  }
 
   // Only terms of about the same size share, or short ones would break a long one into many groups.
   phrase.terms.group_by(term => phrase_counts[term].ilog10()).values()

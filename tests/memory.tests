@@ -58,7 +58,7 @@ test "memory doesn't grow with a document's size times what shares a word" (seed
 }
 
 // Each document has as many tokens, but anything from one word to all different ones.
-test "that holds however often each word comes" {
+test "shared words cost little memory, however often each one comes" {
   set_time_limit(120s)
   words = List.filled_by(repeat_count, n => "\"v{n}\"").join(", ")
   rule = each(`match "wN" veto lN`, `match "wN" unless within 9999 of lN`)
@@ -72,4 +72,22 @@ test "that holds however often each word comes" {
 
     expect missed == 2
   }
+}
+
+test "a rule that names many overlapping lists doesn't keep a copy of each" (seed: u64) {
+  set_time_limit(120s)
+  var rng = random.new(seed), file = ""
+  words = List.filled_by(40, n => "v{n}")
+  for n in 0..category_count {
+    file.add("list l{n} = \"{rng.sample(words, 20).join("\", \"")}\" ")
+  }
+
+  file.add("category a \{ match l0 {numbered("unless within 1 of lN")} }")
+  tagger = Tagger.parse(file).with_cap(2)
+  document = Document("{words.join(" ")} ".repeat(repeat_count / words.size))
+  count = tasks.isolated(limits: tasks.Limits { memory: memory_limit }, () => {
+    tagger.tag(document.sentences).near_misses[0].evidence[0].count()
+  })
+
+  expect count == repeat_count / 2
 }
