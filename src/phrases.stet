@@ -106,6 +106,7 @@ type SpansByNode = Map<NodeId, List<Span>>
 
 // Returns each phrase that's in the document, with all of its places, including those that overlap.
 pub fn PhraseTable.find(self, sentences: [List<Text>]) -> List<FoundPhrase> {
+  from self
   claim every term: Term {
     every span: Span {
       is_among(result, term, span) == @occurs(sentences, term, span)

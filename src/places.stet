@@ -381,7 +381,7 @@ pub fn Places.nearest(
     if @has_any(terms, span) and reach.covers(anchor, span) { is_as_near(anchor, result, span) }
   }
 
-  if gathered.of_terms.get(terms) is some(group) {
+  if gathered.size > 0 and gathered.of_terms.get(terms) is some(group) {
     return nearer(anchor, group.nearest_earlier(anchor, reach), group.nearest_later(anchor, reach))
   }
 
