@@ -3,7 +3,8 @@
 ## Open questions
 SPEC.md is silent on these. Each says what was decided.
 
-- **What happens below a category that's too light?** Nothing there is assigned, even with enough weight of its own, since a tag always comes with its parent (rule 6). Such a category is a near miss whose parent lost, unless it's too light itself, and it outranks nothing.
+- **Does rule 9 allow memory that the rule file bounds?** It's taken to. Words that are in just the same lists share one record of those lists, but each different set of lists costs about 20 bytes a list. So if no two words are in the same lists, memory does grow with the different words times their lists, up to about a quarter of what parsing took. Repeating a word adds nothing to that.
+- **Are there other ellipses than …, ⋯ and ︙?** No. The two dots ‥ and the Mongolian ᠁ are dropped without ending a sentence, and ⋮ is a symbol.
 - **What does the hierarchy do?** A category's evidence also counts for the categories above it, a category is only assigned along with its parent, and a veto blocks everything below it too.
 - **What is the weight of evidence?** Each matching rule adds its weight once, however often it matches, so a quoted reply can't win by repeating itself.
 - **Who wins a tie on both priority and weight?** The category that was declared first.
@@ -12,7 +13,7 @@ SPEC.md is silent on these. Each says what was decided.
 - **Which near misses are reported?** Besides the vetoed ones that SPEC.md asks for, those that were negated, too light or outranked, or whose parent lost.
 - **Is "Node.JS" one word or two sentences?** Two, since it looks just like "refund.Also". So a rule for "node.js" doesn't match it, though case is otherwise ignored.
 - **Is "order 123.Please" one word or two sentences?** The period is part of a word, as it is in "scan1.PDF". The same goes for "NO.Please", and for a script without capitals, such as Korean. So a missing space there hides a word and the end of a sentence. Ending the sentence would instead split file names and addresses.
-- **Are full-width letters and signs the same as ASCII ones?** No. "ＰＣ" isn't "PC", "５０％" loses its ％, and "３．５０" is two sentences. Folding them would suit Japanese and Chinese text.
+- **Are full-width letters and signs the same as ASCII ones?** No. "ＰＣ" isn't "PC", "５０％" loses its ％ and so is refused as a phrase, and "３．５０" is two sentences. Folding them would suit Japanese and Chinese text.
 - **Should `Document` be told the language?** It isn't. So "Mr." ends a sentence, while Greek's `;`, Tibetan's `།` and a Thai space don't, and Turkish "İADE" isn't "iade". A caller can use `parse_with` instead.
 
 ## Rules that always hold
@@ -24,7 +25,7 @@ SPEC.md is silent on these. Each says what was decided.
 6. Every assigned category comes with its parent, and with positions where its words really are.
 7. The cap only changes which positions are listed. Tags, weights, near misses, reasons, counts and the rules shown as evidence are the same under every cap, and with none.
 8. The matches listed for a part of a rule are the first of those that it would list with no cap, and as many as the cap allows.
-9. Under a cap, memory doesn't grow with a document's size times the number of rules or lists that share a word. Phrases that begin with one another needn't share their places.
+9. Under a cap, memory doesn't grow with a document's size times the number of rules or lists that share its words, however often each word comes. Phrases that begin with one another needn't share their places.
 10. Words in a section where a rule doesn't look never change what that rule finds, whether as a match, a nearby word, a negating word or a veto. They make no near miss, and take no place in its count or under the cap.
 11. No sentence has words from two sections, so phrases, nearness and negation never reach from one to another. That goes for two sections of one name too.
 12. No category is ever assigned with less weight than its minimum.
@@ -39,6 +40,7 @@ SPEC.md is silent on these. Each says what was decided.
 - Tags and near misses are in the order that their categories were declared, and evidence in the order of the rules. A rule's matches are listed for each part of its `and` in turn, so a place that meets two parts is there twice, and counts twice.
 - A phrase is refused if it has no words or a sentence ends inside it, and those errors come before one about punctuation at its ends. That one shows the outermost mark, at the start if both ends have one, and looks past invisible characters as well as spaces. A phrase can't contain a double quote or a line break. A line of a rule file ends at LF, CR LF or CR.
 - A weight is from 1 to 4,294,967,295, a distance is at least 1, and a priority may be negative.
+- A category below one that's too light is a near miss whose parent lost, unless it's too light itself, and it outranks nothing.
 - A minimum is written in plain digits, so `2.5` and `1,000` are refused, at that number. One that the category's rules could never add up to is accepted.
 - In a rule file, names of lists, categories and sections are made of letters, digits, `_` and `-`, and their case counts. A document's section can have any name, but only the parts with no `in` look in one that the file doesn't know.
 - `in`, `skip`, `sections` and `minimum` aren't reserved, so a list, a category or a section can have one of those names.
@@ -46,6 +48,7 @@ SPEC.md is silent on these. Each says what was decided.
 - After `-----Original Message-----`, the `>` signs that start a line still aren't tokens, and a change in their number still ends a sentence. The words of that line are tokens of `quoted`.
 - In a mail's subject, and in any text that isn't a mail's message, `>` is a token like any other symbol.
 - `Document` keeps `#`, `%`, `&` and `@` as tokens, and treats a line with only punctuation as blank.
+- A keycap is a digit, `#` or `*` and then U+20E3, with U+FE0F, U+FE0E or nothing between. Those three forms are one word, but neither 1️⃣ nor ① is the word "1".
 - A period with no space after it is part of the word, unless it's between a small letter and a capital, as in "refund.Also". A hyphen splits a word in two, in rules and documents alike.
 - One underscore, soft hyphen or word joiner between two letters or digits is part of the word. Any other underscore is punctuation, so "_not_" is "not". A zero-width space or a direction mark splits a word.
 - `'`, `’`, `‘`, `‛`, `ʼ`, `′` and `＇` are the same apostrophe. So are `´` and a backtick inside a word, but anywhere else those two are symbols.

@@ -66,6 +66,8 @@ In a pattern, A and B are each a `"quoted phrase"`, a list's name, or a choice s
 
 Words match whatever their case, and whether or not an apostrophe is curly. Accents count, and nothing is stemmed, so put "refunds" in a list beside "refund". Case does matter in two places: a period between a small letter and a capital ends a sentence, as in "Node.JS", and the Turkish İ and ı aren't paired with i and I.
 
+A phrase is refused if it begins or ends with punctuation that documents drop, as ".NET", "Inc." and "refund*" do, since it would match without it. There are no wildcards. "C#", "C++", "5%" and "@acme" are fine, and so is punctuation between words, so "e-mail" also matches "e mail". With `parse_with`, that's all up to your tokenizer.
+
 ## Sections
 A document can be given as named sections, in order. Any name will do, and may repeat, and its case counts. Sentences are numbered through the whole document, and none runs from one section into the next. Words where a rule doesn't look make no match, veto or near miss, and take no place in its count or under the cap.
 
@@ -118,7 +120,8 @@ The `>` signs that start a line aren't tokens, so a phrase can wrap in a quotati
 **These rules get some mail wrong.**
 - **HTML and encodings aren't read.** Pass the decoded plain text, with no headers. A `<blockquote>` is `body`.
 - **Only those English markers are known,** in just that case. "Acme a écrit :" is `body`, and so is all that follows "-----Ursprüngliche Nachricht-----", "Forwarded message" or a bare "From:" line, unless it has `>` signs.
-- **A signature with no dashes is `body`,** as are "Sent from my phone" and a legal footer. A `--` that's only meant as a divider makes a signature of what follows.
+- **A no-break space defeats a marker,** and text that came from HTML often has them. A `--` with one beside it starts no signature, and a `>` after one, or after a byte order mark, starts no quotation. Those lines are `body`, so they count in spite of `skip`.
+- **A signature with no dashes is `body`,** as are "Sent from my phone" and a legal footer. A `--` that's only meant as a divider makes a signature of what follows, and a P.S. is part of the signature above it.
 - **Wrapping can mislead.** If "On Monday, … wrote:" takes two lines, the first is `body`. So is the end of a quoted line that was wrapped without a `>`.
 - **New words can be taken for a quotation:** a reply below `-----Original Message-----`, or a pasted command that starts with `>`.
 - **A reply's subject still counts.** "Re: Refund" matches `"refund" in subject`, even on a thank-you.
@@ -169,22 +172,33 @@ A piece of `Evidence` has a rule's `category`, its `line` in the rule file, its 
 
 **Matches are capped at 100.** A piece of evidence lists the first 100 matches of each part of its rule's `and`, in tags, near misses and vetoes alike. Its `count()` is how many it would list with no cap, and `left_out` is how many of those are missing. The cap changes nothing else in a report. To highlight every hit, use `Tagger.parse(rules).with_cap(none)`.
 
-`Document` keeps words and symbols, and drops punctuation. It ends a sentence at an ellipsis, at any mark that Unicode lists as ending one, such as a period or a question mark, or at a blank line, but not at a single line break. It doesn't know abbreviations, so "Mr." ends a sentence, but "example.com" and "3.50" are one word each. So is "123.Please", where a space is missing. In Chinese, Japanese, Thai, Lao, Khmer and Burmese, which have no spaces, each character is a token. If that doesn't suit your text, use `parse_with` and pass your own tokens.
+`Document` keeps words and symbols, and drops punctuation. It ends a sentence at an ellipsis (…, ⋯ or ︙), at any mark that Unicode lists as ending one, such as a period or a question mark, or at a blank line, but not at a single line break. It doesn't know abbreviations, so "Mr." ends a sentence, but "example.com" and "3.50" are one word each. So is "123.Please", where a space is missing. In Chinese, Japanese, Thai, Lao, Khmer and Burmese, which have no spaces, each character is a token. So is a bullet such as ✔️, 1️⃣, ℹ️, ① or ❶, even with no space beside it. If that doesn't suit your text, use `parse_with` and pass your own tokens.
+
+## Where a tag may surprise you
+- **Phrases and negation cross a comma, and the lines of a form.** "I want a refund, policy number 123" has the phrase "refund policy", and "no" negates "No, cancel my account".
+- **A shorter synonym can escape a negation.** `("refund" or "full refund") unless within 1 after "no"` matches "no full refund", since "refund" is two words from "no".
+- **A sentence can end early,** and so cut off a negation: at the `?` in a link, at the period of ".NET" or "$.50", or at CR CR LF, which is a blank line. But ❗, ❓ and a line of `=` signs don't end one.
+- **A word with something attached is another word,** such as "site's", "l'annulation", "iPhone이", "refund¹", "500,502", a stretched Arabic word, or 👎 with a skin tone.
+- **A few marks split a word:** Armenian's question mark, and a soft hyphen or a word joiner beside an apostrophe.
+- **The flags of England, Scotland and Wales are all the same word** as 🏴.
 
 ## What a document can cost
 With 50,000 rules, parsing takes about 0.3 s, and a ticket of 100 words about 20 µs. A sentence of a million words takes about 0.5 s. Skipped sections are still split and searched, so count them in a document's size.
 
-Under a cap, memory doesn't grow with a document's size times the number of rules or lists that share a word. A mail that has one word 80,000 times, where 200 vetoes or 200 lists share that word, takes under 30 MB. With no cap, every match of every rule is kept, and those vetoes take 2.5 GB.
+Under a cap, memory doesn't grow with a document's size times the number of rules or lists that share its words, however often each comes. The table has the exceptions. A mail that has one word 80,000 times, where 200 vetoes or 200 lists share that word, takes under 30 MB. With no cap, every match of every rule is kept, and those vetoes take 2.5 GB. Parsing 200 lists of the same 20,000 words takes 340 MB, and under the cap, a text that has those words from one to eight times hardly raises that peak.
 
 **Still limit the size of documents that strangers send.** These are the worst costs under the cap of 100, each measured on a document of at most 1 MB that was written to hurt.
 
 | What grows | Measured |
 |-|-|
-| Memory, with the number of tokens. | A million `$` signs take 160 MB with one rule for `"$"`, and 370 MB if it's in four lists. More lists than that share its places, so 200 take 160 MB. A mail that changes section on every line takes 180 MB. |
+| Memory, with the number of tokens. | A million `$` signs take 160 MB with one rule for `"$"`, and 370 MB if it's in four lists. More lists than that share its places if they're of about the same size, so 200 take 160 MB, but five that have from 2 to 10,000 of the document's words take 420 MB. A mail that changes section on every line takes 180 MB. |
+| Memory, with a choice written with `or`, of lists that share a word. | A rule with a choice of those four lists takes 630 MB, and of those five 730 MB. |
+| Memory, with the different words times their lists, if no two words are in just the same lists. The rule file bounds this. | 20,000 such words, each in over 200 lists, take 90 MB, where parsing took 370 MB. |
 | Memory, with the tokens times the different phrases that match from one token. Those have to begin with one another, so they're no more than the longest has words. | With ten rules, for `"$"`, `"$$"` and so on, that document takes 1 GB. With 200 such rules for one word, 80,000 of it take 1.5 GB. |
 | The report, with the cap times its pieces of evidence. A tag repeats the evidence below it, and a near miss the vetoes above it. | 200 vetoes above 200 near misses take 340 MB, once each has 100 matches. |
-| Time, with the tokens times the rules that share them, since every match is counted. | 200 rules that each have a `within` and an `unless` take 1.6 s on 80,000 matches each, and 26 s on a million. |
-| Time to find a nearby word from a list, with the number of ways that it overlaps other lists of its size. This only counts words that are in over four lists, and that the document has over four times. | With ten lists that each have half or more of 5,000 words, one rule takes 2 s on 200,000 words. |
+| Time, with the tokens times the rules that share them, since every match is counted. | 200 rules that each have a `within` and an `unless` take 3 s on 80,000 matches each, and 50 s on a million. |
+| Time, with those matches times the size of a choice written with `or` after `within`. **Put a long choice in a `list`.** | On a million matches, 200 rules with a choice of 100 words take 250 s, against 8 s with a list. One rule with a choice of 5,000 takes 64 s. |
+| Time to search a list, with the number of ways that it overlaps other lists of its size. This only counts words that are in over four lists. | With ten lists that each have `"$"` and half of 5,000 words, one rule with a `within` for five of them takes 9 s and 370 MB on 850,000 matches, and for four of them 1 s. With twenty that each have half of 20,000 words, 20,000 rules that match once or twice take 0.8 s. |
 
 ## What's proved
 These are proved of the `Report` that `tagger.tag` or `tagger.tag_sections` returns, for any rules and document, under any cap and with none. The claims are in tagrules.stet, in the terms of src/meaning.stet and src/report_spec.stet.
@@ -220,7 +234,7 @@ The proofs rely on holding a parent's contest before its child's, and rivals' to
 - **Splitting text** into sentences and tokens, and ignoring case, apostrophes and how an accent is encoded.
 - **Splitting a mail:** which section each line is in, where its `>` signs end, and that none of its words is lost.
 - **Details of a report:** which of two equally near words is given, which of several `unless` parts or winning rivals is named, that a category's vetoes come in order and once each, and that none of those depends on the cap, or on words where the rule doesn't look. So are `report.has`, `report.categories` and `quote`.
-- **Speed,** by test/scale.stet, which checks the answers to large inputs, and fails if one takes over 20 s.
-- **Memory.** test/memory.stet fails if a mail of 80,000 words takes 200 MB, with 200 rules or lists that share its word. tests/memory.tests does the like with a tighter limit, on drawn rules and lists of each kind.
+- **Speed,** by test/scale.stet, which checks the answers to large inputs, and fails if one takes over 20 s. test/splitting.stet repeats each pair of many kinds of character, and fails if 200 KB of one takes a second.
+- **Memory.** test/memory.stet fails if a mail of 80,000 words takes 200 MB, with 200 rules or lists that share its word. tests/memory.tests does the like with a tighter limit, on drawn rules and lists of each kind, and on words that come from once to thousands of times. test/long_lists.stet fails if 20,000 words that are in 200 lists add 100 MB.
 
-tests/agreement.tests compares whole reports on random rule files with a plain tagger that checks every rule at every position. It does so on ready-made tokens, with and without sections and minimums, under several caps and none, and on ordinary text in varied case and punctuation, where each reported span also has to be the bytes that its words were typed at. tests/any_text.tests checks on arbitrary text that a phrase matches a document made of it, that one apostrophe can stand for another, and that a sentence ends whatever is on either side. tests/any_mail.tests compares the sentences, sections and bytes of random mail with a plain splitter's. src/tokens.tests goes through Unicode's punctuation, cased letters and scripts without spaces.
+tests/agreement.tests compares whole reports on random rule files with a plain tagger that checks every rule at every position. It does so on ready-made tokens, with and without sections and minimums, under several caps and none, and on ordinary text in varied case and punctuation, where each reported span also has to be the bytes that its words were typed at. tests/scattered.tests does the like for lists that overlap in many ways. tests/any_text.tests checks on arbitrary text that a phrase is refused or matches a document made of it, that one apostrophe or ellipsis can stand for another, that a bullet hides no word, and that a sentence ends whatever is on either side. tests/any_mail.tests compares the sentences, sections and bytes of random mail with a plain splitter's. src/tokens.tests goes through Unicode's punctuation, cased letters and scripts without spaces.
