@@ -1,37 +1,18 @@
 # Notes
 
-## Open questions
-SPEC.md is silent on these. Each says what was decided.
-
-- **Does rule 9 allow memory that the rule file bounds?** It's taken to. Words that are in just the same lists share one record of those lists, but each different set of lists costs about 20 bytes a list. So if no two words are in the same lists, memory does grow with the different words times their lists, up to about a quarter of what parsing took. Repeating a word adds nothing to that.
-- **Are there other ellipses than …, ⋯ and ︙?** No. The two dots ‥ and the Mongolian ᠁ are dropped without ending a sentence, and ⋮ is a symbol.
-- **What does the hierarchy do?** A category's evidence also counts for the categories above it, a category is only assigned along with its parent, and a veto blocks everything below it too.
-- **What is the weight of evidence?** Each matching rule adds its weight once, however often it matches, so a quoted reply can't win by repeating itself.
-- **Who wins a tie on both priority and weight?** The category that was declared first.
-- **Can exclusive categories be in different branches?** Yes. But a rule file is refused if a category's parent would depend on a contest that the category is part of, since some documents could then have no answer that follows the priorities. That includes a category that's exclusive with its own ancestor, even by way of a third.
-- **Does a parent stay if its only evidence is from a child that lost a contest?** Yes, and that evidence adds to its weight. A ticket that isn't tagged billing/refund can still be about billing. A vetoed child's evidence doesn't count.
-- **Which near misses are reported?** Besides the vetoed ones that SPEC.md asks for, those that were negated, too light or outranked, or whose parent lost.
-- **Is "Node.JS" one word or two sentences?** Two, since it looks just like "refund.Also". So a rule for "node.js" doesn't match it, though case is otherwise ignored.
-- **Is "order 123.Please" one word or two sentences?** The period is part of a word, as it is in "scan1.PDF". The same goes for "NO.Please", and for a script without capitals, such as Korean. So a missing space there hides a word and the end of a sentence. Ending the sentence would instead split file names and addresses.
-- **Are full-width letters and signs the same as ASCII ones?** No. "ＰＣ" isn't "PC", "５０％" loses its ％ and so is refused as a phrase, and "３．５０" is two sentences. Folding them would suit Japanese and Chinese text.
-- **Should `Document` be told the language?** It isn't. So "Mr." ends a sentence, while Greek's `;`, Tibetan's `།` and a Thai space don't, and Turkish "İADE" isn't "iade". A caller can use `parse_with` instead.
-
 ## Rules that always hold
 1. The index never changes the answer that checking every rule would give.
-2. Phrases, nearness and negating words never reach across a sentence boundary.
+2. Phrases, nearness and negating words never reach across a sentence boundary, and no sentence has words from two sections, even two of one name.
 3. Among categories declared exclusive, at most one is assigned, by priority and then by weight of evidence.
 4. A match with a negating word in reach never counts.
 5. A vetoed category is never assigned, and nor is anything below it.
 6. Every assigned category comes with its parent, and with positions where its words really are.
-7. The cap only changes which positions are listed. Tags, weights, near misses, reasons, counts and the rules shown as evidence are the same under every cap, and with none.
-8. The matches listed for a part of a rule are the first of those that it would list with no cap, and as many as the cap allows.
-9. Under a cap, memory doesn't grow with a document's size times the number of rules or lists that share its words, however often each word comes. Phrases that begin with one another needn't share their places.
+7. No category is ever assigned with less weight than its minimum.
+8. The cap only changes which positions are listed: each part of a rule lists the first of those that it would with no cap, and as many as the cap allows. Tags, weights, near misses, reasons, counts and the rules shown as evidence are the same under every cap, and with none.
+9. Under a cap, memory doesn't grow with a document's size times the number of rules or lists that share its words, however often each word comes. Phrases that begin with one another needn't share their places. Memory that the rule file bounds is allowed, such as a record of each different word's lists.
 10. Words in a section where a rule doesn't look never change what that rule finds, whether as a match, a nearby word, a negating word or a veto. They make no near miss, and take no place in its count or under the cap.
-11. No sentence has words from two sections, so phrases, nearness and negation never reach from one to another. That goes for two sections of one name too.
-12. No category is ever assigned with less weight than its minimum.
-13. Minimums change no answer from a rule file that has none.
-14. The time to split a text grows only in step with its size, whatever characters it has.
-15. A keycap, ℹ️ or an enclosed number is a token of its own, and never hides the word on either side of it.
+11. The time to split a text grows only in step with its size, whatever characters it has.
+12. A keycap, ℹ️ or an enclosed number is a token of its own, and never hides the word on either side of it.
 
 ## Other rules
 - Of two nearby words that are equally near, the one before the match is reported, and then the shorter phrase. If several `unless` parts apply, the first one that's written is reported.
@@ -40,6 +21,8 @@ SPEC.md is silent on these. Each says what was decided.
 - Tags and near misses are in the order that their categories were declared, and evidence in the order of the rules. A rule's matches are listed for each part of its `and` in turn, so a place that meets two parts is there twice, and counts twice.
 - A phrase is refused if it has no words or a sentence ends inside it, and those errors come before one about punctuation at its ends. That one shows the outermost mark, at the start if both ends have one, and looks past invisible characters as well as spaces. A phrase can't contain a double quote or a line break. A line of a rule file ends at LF, CR LF or CR.
 - A weight is from 1 to 4,294,967,295, a distance is at least 1, and a priority may be negative.
+- A parent stays even if its only evidence is from a child that lost a contest, and that evidence adds to its weight. A ticket that isn't tagged billing/refund can still be about billing.
+- A category that's exclusive with its own ancestor, even by way of a third, makes a rule file circular, and so it's refused.
 - A category below one that's too light is a near miss whose parent lost, unless it's too light itself, and it outranks nothing.
 - A minimum is written in plain digits, so `2.5` and `1,000` are refused, at that number. One that the category's rules could never add up to is accepted.
 - In a rule file, names of lists, categories and sections are made of letters, digits, `_` and `-`, and their case counts. A document's section can have any name, but only the parts with no `in` look in one that the file doesn't know.
@@ -49,6 +32,9 @@ SPEC.md is silent on these. Each says what was decided.
 - In a mail's subject, and in any text that isn't a mail's message, `>` is a token like any other symbol.
 - `Document` keeps `#`, `%`, `&` and `@` as tokens, and treats a line with only punctuation as blank.
 - A keycap is a digit, `#` or `*` and then U+20E3, with U+FE0F, U+FE0E or nothing between. Those three forms are one word, but neither 1️⃣ nor ① is the word "1".
-- A period with no space after it is part of the word, unless it's between a small letter and a capital, as in "refund.Also". A hyphen splits a word in two, in rules and documents alike.
+- A period with no space after it is part of the word, unless it's between a small letter and a capital, as in "refund.Also". So "node.js" doesn't match "Node.JS", and "NO.Please" is one word, as two Korean words around a period are. A hyphen splits a word in two, in rules and documents alike.
 - One underscore, soft hyphen or word joiner between two letters or digits is part of the word. Any other underscore is punctuation, so "_not_" is "not". A zero-width space or a direction mark splits a word.
 - `'`, `’`, `‘`, `‛`, `ʼ`, `′` and `＇` are the same apostrophe. So are `´` and a backtick inside a word, but anywhere else those two are symbols.
+- There are just three ellipses. The two dots ‥ and the Mongolian ᠁ are dropped without ending a sentence, and ⋮ is a symbol.
+- Full-width letters and signs aren't the same as ASCII ones. "ＰＣ" isn't "PC", "５０％" loses its ％ and so is refused as a phrase, and "３．５０" is two sentences.
+- `Document` isn't told the language, so Greek's `;`, Tibetan's `།` and a Thai space don't end a sentence.
