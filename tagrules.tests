@@ -1,3 +1,5 @@
+import /tests/helpers { empty_report, span_at, tag }
+
 const rules = `
   list negation = "not", "no", "never", "don't"
   list refund = "refund", "money back"
@@ -19,18 +21,19 @@ const rules = `
   exclusive billing, outage
   `
 
-fn tag(text: Str) -> Report { Tagger.parse(rules).tag(Document(text).sentences) }
-
-fn at(sentence: Size, start: Size, end: Size) -> Span { Span { sentence, start, end } }
-
 fn misses(text: Str) -> List<(Text, Reason)> {
-  tag(text).near_misses.map(miss => (miss.category, miss.reason))
+  tag(rules, text).near_misses.map(miss => (miss.category, miss.reason))
 }
 
 test "a tag comes with its parent, its rule and its positions" {
-  found = Match { span: at(1, 3, 5), nearby: [at(1, 1, 2)], negated_by: none }
+  found = Match {
+    span: span_at(3, 5, sentence: 1),
+    nearby: [span_at(1, 2, sentence: 1)],
+    negated_by: none,
+  }
+
   evidence: List<Evidence> = [Evidence { category: "billing/refund", line: 8, matches: [found] }]
-  report = tag("Hello. I WANT my money back!")
+  report = tag(rules, "Hello. I WANT my money back!")
   expect report.tags == [
     Tag { category: "billing", weight: 3, evidence },
     Tag { category: "billing/refund", weight: 3, evidence },
@@ -40,16 +43,15 @@ test "a tag comes with its parent, its rule and its positions" {
 }
 
 test "nothing reaches across a sentence boundary" {
-  expect tag(each("", "I want. Refund", "I want money. Back soon"))
-    == Report { tags: [], near_misses: [] }
-  expect tag("No. I want a refund").has("billing/refund")
+  expect tag(rules, each("", "I want. Refund", "I want money. Back soon")) == empty_report
+  expect tag(rules, "No. I want a refund").has("billing/refund")
 }
 
 // These are an interrobang, a Burmese and a Khmer period, and an Amharic question mark.
 test "nothing reaches across the sentence mark of another script" {
   mark = each("‽", "။", "។", "፧")
-  expect tag("I want it{mark} Refund") == Report { tags: [], near_misses: [] }
-  expect tag("No{mark} I want a refund").has("billing/refund")
+  expect tag(rules, "I want it{mark} Refund") == empty_report
+  expect tag(rules, "No{mark} I want a refund").has("billing/refund")
 }
 
 test "nothing reaches across the ellipses of Chinese text" {
@@ -57,11 +59,11 @@ test "nothing reaches across the ellipses of Chinese text" {
   refund = Tagger.parse(`category a { match "退款" unless within 5 after "不" }`)
   sentences = Document("還是不行{ellipsis}退款吧").sentences
   expect sentences.map(words => words.size) == [4, 3]
-  expect refund.tag(sentences).tags[0].evidence[0].matches.map(found => found.span) == [at(1, 0, 2)]
+  expect refund.tag(sentences).tags[0].evidence[0].matches.map(found => found.span)
+    == [span_at(0, 2, sentence: 1)]
 
   leaving = Tagger.parse(`category a { match "取消" within 5 before "帳號" }`)
-  expect leaving.tag(Document("訂單已取消{ellipsis}帳號要保留").sentences)
-    == Report { tags: [], near_misses: [] }
+  expect leaving.tag(Document("訂單已取消{ellipsis}帳號要保留").sentences) == empty_report
 
   expect Tagger.parse("category a \{ match \"wait{each("⋯", "︙")}what\" }") fails RuleError {
     line: 1,
@@ -71,9 +73,9 @@ test "nothing reaches across the ellipses of Chinese text" {
 }
 
 test "a negated match is a near miss" {
-  found = Match { span: at(0, 4, 5), nearby: [at(0, 2, 3)], negated_by: at(0, 1, 2) }
+  found = Match { span: span_at(4, 5), nearby: [span_at(2, 3)], negated_by: span_at(1, 2) }
   evidence: List<Evidence> = [Evidence { category: "billing/refund", line: 8, matches: [found] }]
-  expect tag("I don’t want a refund") == Report {
+  expect tag(rules, "I don’t want a refund") == Report {
     tags: [],
     near_misses: [NearMiss { category: "billing/refund", reason: :negated, evidence }],
   }
@@ -81,7 +83,7 @@ test "a negated match is a near miss" {
 
 test "a negating word counts whichever way its apostrophe curls" {
   expect misses("I don{each("'", "’", "‘", "ʼ")}t want a refund") == [("billing/refund", :negated)]
-  expect tag("I want a ‘refund’").has("billing/refund")
+  expect tag(rules, "I want a ‘refund’").has("billing/refund")
 }
 
 test "a negating word counts when an accent is typed for its apostrophe" {
@@ -89,39 +91,39 @@ test "a negating word counts when an accent is typed for its apostrophe" {
 }
 
 test "the apostrophe that Unicode calls a letter isn't part of the word beside it" {
-  expect tag("I want a ʼrefundʼ").has("billing/refund")
+  expect tag(rules, "I want a ʼrefundʼ").has("billing/refund")
 }
 
 test "underscores for emphasis hide neither a word nor the end of a sentence" {
   expect misses("I do _not_ want a refund") == [("billing/refund", :negated)]
-  expect tag("I want a __refund__").has("billing/refund")
-  expect tag("_I want it._ Refund") == Report { tags: [], near_misses: [] }
+  expect tag(rules, "I want a __refund__").has("billing/refund")
+  expect tag(rules, "_I want it._ Refund") == empty_report
 }
 
 test "a vetoed category is a near miss, and doesn't count for its parent or defeat a rival" {
   text = "I want a refund. See your refund policy."
-  found = Match { span: at(1, 2, 4), nearby: [], negated_by: none }
+  found = Match { span: span_at(2, 4, sentence: 1), nearby: [], negated_by: none }
   veto = Evidence { category: "billing/refund", line: 9, matches: [found] }
-  expect tag(text).tags.is_empty()
+  expect tag(rules, text).tags.is_empty()
   expect misses(text) == [("billing/refund", :vetoed([veto]))]
-  expect tag("{text} The charge is wrong.").categories() == ["billing", "billing/dispute"]
+  expect tag(rules, "{text} The charge is wrong.").categories() == ["billing", "billing/dispute"]
 }
 
 test "a veto blocks the categories below it, unless it's negated" {
   expect misses("Wrong invoice. Test ticket.") is [("billing/dispute", :vetoed([_]))]
-  expect tag("Wrong invoice. Not a test ticket.").has("billing/dispute")
+  expect tag(rules, "Wrong invoice. Not a test ticket.").has("billing/dispute")
 }
 
 test "priority beats weight" {
   text = "I want a refund. My bank offers a chargeback."
-  expect tag(text).tags.map(tag => (tag.category, tag.weight))
+  expect tag(rules, text).tags.map(tag => (tag.category, tag.weight))
     == [("billing", 8), ("billing/refund", 3)]
   expect misses(text) == [("billing/dispute", :outranked("billing/refund"))]
 }
 
 test "weight decides equal priorities, and repeating a match adds none" {
   text = "The site is down. Wrong invoice, wrong invoice, wrong invoice."
-  expect tag(text).categories() == ["outage"]
+  expect tag(rules, text).categories() == ["outage"]
   expect misses(text) == [("billing", :outranked("outage")), ("billing/dispute", :parent_lost)]
 }
 

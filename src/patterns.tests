@@ -1,17 +1,19 @@
 import random
 import ./phrases { FoundPhrase }
+import /tests/helpers { token_at }
 
 // In these tests each letter is a word and a term, and a period ends a sentence.
 fn terms(letters: Str) -> List<Term> { letters.bytes.map(letter => Term { number: letter }) }
-
-fn at(start: Size, sentence: Size = 0) -> Span { Span { sentence, start, end: start + 1 } }
 
 fn places_in(text: Str) -> Places {
   sentences = text.split('.').map(terms)
   var phrases = List<FoundPhrase>()
   for sentence, words in sentences {
     for start in 0..words.size {
-      phrases.push(FoundPhrase { terms: words[start..start + 1], spans: [at(start, sentence)] })
+      phrases.push(FoundPhrase {
+        terms: words[start..start + 1],
+        spans: [token_at(start, sentence)],
+      })
     }
   }
 
@@ -32,7 +34,7 @@ const guarded_a = Clause {
 test "a match says where the anchor and its neighbor are" {
   expect check([guarded_a], "bxan") == Outcome {
     is_negated: false,
-    matches: [Match { span: at(2), nearby: [at(0)], negated_by: none }],
+    matches: [Match { span: token_at(2), nearby: [token_at(0)], negated_by: none }],
   }
 }
 
@@ -43,7 +45,7 @@ test "a neighbor has to be in reach, and in the same sentence" {
 test "a negated match is reported with the word that negated it" {
   expect check([guarded_a], "nab") == Outcome {
     is_negated: true,
-    matches: [Match { span: at(1), nearby: [at(2)], negated_by: at(0) }],
+    matches: [Match { span: token_at(1), nearby: [token_at(2)], negated_by: token_at(0) }],
   }
 }
 
@@ -51,7 +53,7 @@ test "a negating word only cancels the matches in its reach" {
   expect check([guarded_a], each("nxxab", "n.ab"))?.is_negated == false
   expect check([guarded_a], "naba") == Outcome {
     is_negated: false,
-    matches: [Match { span: at(3), nearby: [at(2)], negated_by: none }],
+    matches: [Match { span: token_at(3), nearby: [token_at(2)], negated_by: none }],
   }
 }
 
@@ -64,7 +66,8 @@ test "every clause has to match, in any sentence" {
 
 test "an anchor that's commoner than its neighbor is found in each of the neighbor's sentences" {
   outcome = check([guarded_a], "aaa.ab.aa.bba.a") else panic("it matches")
-  expect outcome.matches.map(found => found.span) == [at(0, sentence: 1), at(2, sentence: 3)]
+  expect outcome.matches.map(found => found.span)
+    == [token_at(0, sentence: 1), token_at(2, sentence: 3)]
 }
 
 test "the anchors that are tried are limited by the neighbor, and not by the document" (seed: u64) {

@@ -1,7 +1,4 @@
-fn refusal(text: Str) -> Text {
-  _ = parse(text, :standard) catch e { return "{e.line}:{e.column}: {e.message}" }
-  "accepted"
-}
+import /tests/helpers { refusal }
 
 test "categories nest, and each rule knows its category and its line" {
   text = `

@@ -3,6 +3,7 @@
 
 import tagrules { Document, Evidence, NearMiss, Report, SectionedDocument, Span, Tag, Tagger }
 import unix
+import /tests/helpers { empty_report, numbered, tag, token_at }
 
 const category_count = 200
 const limit_in_mb = 200
@@ -19,16 +20,9 @@ fn check(what: Str, is_right: Bool) {
   if not is_right { fail Wrong { what } }
 }
 
-// Repeats a text for each number below `count`, with that number for its N.
-fn numbered(text: Str, count: Size = category_count) -> Text {
-  List.filled_by(count, n => text.replace("N", "{n}")).join(" ")
-}
-
-fn tag(rules: Str, mail: Str) -> Report { Tagger.parse(rules).tag(Document(mail).sentences) }
-
 // Whether there's one piece of evidence, with this count, and it lists just these tokens.
 fn lists(evidence: [Evidence], sentence: Size, first: Size, listed: Size, count: Int) -> Bool {
-  spans = List.filled_by(listed, n => Span { sentence, start: first + n, end: first + n + 1 })
+  spans = List.filled_by(listed, n => token_at(first + n, sentence))
   evidence is [piece] and piece.count() == count and piece.matches.map(found => found.span) == spans
 }
 
@@ -59,30 +53,30 @@ fn are_all_assigned(tags: [Tag]) -> Bool {
 
 fn main() {
   flood = "unsubscribe ".repeat(80_000)
-  nothing = Report { tags: [], near_misses: [] }
-  vetoes = numbered(`category cN { match "wN" veto "unsubscribe" }`)
-  check("a veto that every category has", tag(vetoes, flood) == nothing)
+  vetoes = numbered(`category cN { match "wN" veto "unsubscribe" }`, category_count)
+  check("a veto that every category has", tag(vetoes, flood) == empty_report)
 
   report = tag(vetoes, flood + numbered("wN", 20))
   check("that veto on 20 near misses", report.tags.is_empty() and are_vetoed(report.near_misses))
 
   log = numbered("12:00:07 INFO test N passed\n", 15_000)
-  check("a pasted log", tag(vetoes.replace("unsubscribe", "test"), log) == nothing)
+  check("a pasted log", tag(vetoes.replace("unsubscribe", "test"), log) == empty_report)
 
-  shared_lists = numbered(`list lN = "unsubscribe", "wN"`)
-  negators = shared_lists + numbered(`category cN { match "vN" unless within 3 after lN }`)
-  check("a word that every list has", tag(negators, flood) == nothing)
+  shared_lists = numbered(`list lN = "unsubscribe", "wN"`, category_count)
+  negators =
+    shared_lists + numbered(`category cN { match "vN" unless within 3 after lN }`, category_count)
+  check("a word that every list has", tag(negators, flood) == empty_report)
 
-  assigned = tag(negators, "{flood}. {numbered("vN")}")
+  assigned = tag(negators, "{flood}. {numbered("vN", category_count)}")
   check("those lists in 200 tags", are_all_assigned(assigned.tags) and assigned.near_misses == [])
 
   // No two categories look in the same sections.
-  scoped = numbered("sections sN")
-    + numbered(` category cN { match "wN" veto "unsubscribe" in (sN or quoted) }`)
+  scoped = numbered("sections sN", category_count)
+    + numbered(` category cN { match "wN" veto "unsubscribe" in (sN or quoted) }`, category_count)
 
   mail = SectionedDocument.mail("", "> unsubscribe\nunsubscribe\n".repeat(40_000))
   check(
     "those vetoes in a mail's sections",
-    Tagger.parse(scoped).tag_sections(mail.sections) == nothing,
+    Tagger.parse(scoped).tag_sections(mail.sections) == empty_report,
   )
 }

@@ -3,6 +3,7 @@
 
 import random
 import tagrules { SectionedDocument, Tagger }
+import /tests/helpers { pick }
 
 // A text of this size takes a few milliseconds, and would take seconds if that were quadratic.
 const text_size = 200_000
@@ -39,6 +40,6 @@ fn main() {
   var rng = random.new(1)
   for _ in 0..500 {
     size = rng.between(3, 5)
-    check_repeated(tagger, List.filled_by(size, _ => kinds[rng.below(kinds.size)]))
+    check_repeated(tagger, List.filled_by(size, _ => pick(edit rng, kinds)))
   }
 }

@@ -5,6 +5,7 @@ import random { Rng }
 import tagrules { Cap, Document, Evidence, Report, Sections, Span, Tagger }
 import ./plain { Category, Clause, Near, Rule, Rules, Sentence }
 import ./typist
+import ./helpers { pick }
 
 // Makes up rules, and writes them out as a file at the same time.
 type Author {
@@ -18,7 +19,7 @@ type Author {
 }
 
 fn Author.some_words(edit self, count: Int) -> List<Text> {
-  List.filled_by(count, _ => @words[@rng.below(@words.size)])
+  List.filled_by(count, _ => pick(edit @rng, @words))
 }
 
 // Writes a phrase or a list's name, and returns the phrases that it stands for.
@@ -64,7 +65,7 @@ fn Author.neighbors(edit self, keywords: Str) -> List<Near> {
 }
 
 fn Author.some_sections(edit self) -> List<Text> {
-  List.filled_by(@rng.between(1, 2), _ => @sections[@rng.below(@sections.size)])
+  List.filled_by(@rng.between(1, 2), _ => pick(edit @rng, @sections))
 }
 
 fn Author.scope(edit self) -> List<Text> {
@@ -198,7 +199,7 @@ fn Author.tag_sections(edit self, tagger: Tagger, count: Int) -> Report {
   names = @sections + ["Body", "foot note"]
   var sections = Sections.new(), meant = List<Sentence>()
   for _ in 0..2 * count {
-    section = names[@rng.below(names.size)]
+    section = pick(edit @rng, names)
     sentences = List.filled_by(@rng.below(3), _ => @some_words(@rng.below(9)))
     sections.add(section, sentences)
     meant.append(sentences.map(words => Sentence { section, words }))

@@ -2,6 +2,7 @@
 
 import random { Rng }
 import tagrules { Document, SectionedDocument, Span }
+import ./helpers { pick, token_at }
 
 // A line is one choice from each of these. The choices have bars between them.
 const margins = "||||| |\t|>|> | >|>>|> \t> "
@@ -11,11 +12,6 @@ const contents = "||a|b c|d. e|f > g|\u{a0}> h|\u{338}i|\u{1f3fb}|j\u{2028}> k"
   + "|-----Original Message-----|-----Original Message----- o"
 
 const ends = "|| |\t"
-
-fn pick(edit rng: Rng, choices: Str) -> Text {
-  all = choices.split('|').list()
-  all[rng.below(all.size)]
-}
 
 fn bare(line: Str) -> Str { line.trim_chars(ascii_set(" \t")) }
 
@@ -66,7 +62,7 @@ fn plain_sentences(lines: [Text], line_break: Str) -> List<Sentence> {
     document = Document(text)
     for sentence, words in document.sentences {
       ranges = List.filled_by(words.size, start => {
-        (first, end) = document.byte_range(Span { sentence, start, end: start + 1 })
+        (first, end) = document.byte_range(token_at(start, sentence))
         (origins[first], origins[end])
       })
 
@@ -85,7 +81,7 @@ fn check(lines: [Text], line_break: Str) {
   sentences = List.filled_by(mail.sections.sentences.size, sentence => {
     words = mail.sections.sentences[sentence]
     ranges = List.filled_by(words.size, start => {
-      (first, end) = mail.byte_range(Span { sentence, start, end: start + 1 })
+      (first, end) = mail.byte_range(token_at(start, sentence))
       (Int(first), Int(end))
     })
 
@@ -99,7 +95,7 @@ test "a mail has the plain version's sentences, sections and bytes" (seed: u64) 
   var rng = random.new(seed)
   for line_break in ["\n", "\r\n", "\r"] {
     lines = List.filled_by(rng.below(12), _ => {
-      pick(edit rng, margins) + pick(edit rng, contents) + pick(edit rng, ends)
+      [margins, contents, ends].map(choices => pick(edit rng, choices.split('|').list())).join("")
     })
 
     check(lines, line_break)

@@ -3,6 +3,7 @@
 import random
 import tagrules { Document, Span, Tagger }
 import unicode
+import ./helpers { pick }
 
 // Characters that the tokenizer or the rule reader treats in some special way.
 const awkward: List<Char> = [
@@ -15,7 +16,7 @@ fn awkward_texts(seed: u64) -> List<Text> {
   var rng = random.new(seed)
   List.filled_by(20, _ => {
     var text = ""
-    for _ in 0..rng.below(7) { text.push_char(awkward[rng.below(awkward.size)]) }
+    for _ in 0..rng.below(7) { text.push_char(pick(edit rng, awkward)) }
     text
   })
 }
@@ -120,6 +121,6 @@ test "a bullet splits any text as it would with spaces around it" (text: Text, s
   all = bullets()
   var rng = random.new(seed)
   for other in awkward_texts(seed) + [text, "\u{d4e}", "‼\u{200d}"] {
-    for bullet in ["1️⃣", "ℹ️", all[rng.below(all.size)]] { check_bullet(other, bullet, "a{other}") }
+    for bullet in ["1️⃣", "ℹ️", pick(edit rng, all)] { check_bullet(other, bullet, "a{other}") }
   }
 }

@@ -1,15 +1,12 @@
 // What a piece of evidence lists when its rule matches more often than the cap.
 
 import tagrules { Cap, Document, Evidence, Match, Report, Span, Tagger }
+import ./helpers { tag, token_at }
 
 const just_x = `category a { match "x" }`
 const refund = `category a { match "refund" unless within 1 after "no" }`
 
-fn tag(rules: Str, text: Str) -> Report { Tagger.parse(rules).tag(Document(text).sentences) }
-
-fn at(start: Size, sentence: Size = 0) -> Span { Span { sentence, start, end: start + 1 } }
-
-fn first_tokens(count: Size) -> List<Span> { List.filled_by(count, start => at(start)) }
+fn first_tokens(count: Size) -> List<Span> { List.filled_by(count, start => token_at(start)) }
 
 // Returns the listed spans and the count of a report that has one tag, of weight 1, by one rule.
 fn listed(report: Report) -> (List<Span>, Int) {
@@ -36,7 +33,12 @@ test "a caller can choose another cap, or none" {
 
 test "a negated near miss is capped too" {
   report = tag(refund, "No refund. ".repeat(150))
-  matches = List.filled_by(100, n => Match { span: at(1, n), nearby: [], negated_by: at(0, n) })
+  matches = List.filled_by(100, n => Match {
+    span: token_at(1, sentence: n),
+    nearby: [],
+    negated_by: token_at(0, sentence: n),
+  })
+
   expect report.tags.is_empty() and report.near_misses.size == 1
   miss = report.near_misses[0]
   expect miss.category == "a" and miss.reason == :negated
@@ -46,10 +48,10 @@ test "a negated near miss is capped too" {
 
 test "negated matches don't use up the cap, or add to the count of one that stands" {
   report = tag(refund, "No refund. ".repeat(150) + "Refund please.")
-  expect listed(report) == ([at(0, sentence: 150)], 1)
+  expect listed(report) == ([token_at(0, sentence: 150)], 1)
 }
 
 test "each part of an `and` has a cap of its own" {
   report = tag(`category a { match "x" and "y" }`, "x ".repeat(150) + "y")
-  expect listed(report) == (first_tokens(100) + [at(150)], 151)
+  expect listed(report) == (first_tokens(100) + [token_at(150)], 151)
 }

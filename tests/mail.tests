@@ -1,6 +1,7 @@
 // Mail, from its subject and message to its report.
 
 import tagrules { Document, Evidence, Match, NearMiss, Report, SectionedDocument, Span, Tagger }
+import ./helpers { empty_report, span_at }
 
 const rules = `
   skip quoted, signature
@@ -14,7 +15,7 @@ const rules = `
 
 const reply = "I want a refund.\n\nOn Monday, Acme wrote:\n> See our refund\n> policy."
 
-fn tag(message: Str, subject: Str = "") -> Report {
+fn tag_mail(message: Str, subject: Str = "") -> Report {
   Tagger.parse(rules).tag_sections(SectionedDocument.mail(subject, message).sections)
 }
 
@@ -29,8 +30,6 @@ fn weights(report: Report) -> List<(Text, Int)> {
   report.tags.map(found => (found.category, found.weight))
 }
 
-fn at(sentence: Size, start: Size, end: Size) -> Span { Span { sentence, start, end } }
-
 // The report of a plain request that's at this span, and of nothing else.
 fn is_request_at(report: Report, span: Span) -> Bool {
   matches: List<Match> = [Match { span, nearby: [], negated_by: none }]
@@ -40,19 +39,20 @@ fn is_request_at(report: Report, span: Span) -> Bool {
 }
 
 test "a quoted policy doesn't veto a request, and a phrase can wrap in a quotation" {
-  expect shown(reply, "Refund")
+  expect shown(reply, subject: "Refund")
     == "subject: Refund / body: I want a refund"
       + " / quoted: On Monday Acme wrote / quoted: See our refund policy"
 
-  report = tag(reply, "Refund")
+  report = tag_mail(reply, subject: "Refund")
   expect weights(report) == [("refund", 4), ("thread", 1)]
-  expect report.tags[1].evidence[0].matches.map(found => found.span) == [at(3, 2, 4)]
+  expect report.tags[1].evidence[0].matches.map(found => found.span) == [span_at(2, 4, sentence: 3)]
 }
 
 test "a span is found in the subject or in the whole message" {
   mail = SectionedDocument.mail("Re: Refund", reply)
-  expect mail.quote(at(3, 2, 4)) == "refund\n> policy" and mail.byte_range(at(3, 2, 4)) == (51, 66)
-  expect mail.quote(at(0, 1, 2)) == "Refund" and mail.byte_range(at(0, 1, 2)) == (4, 10)
+  expect mail.quote(span_at(2, 4, sentence: 3)) == "refund\n> policy"
+    and mail.byte_range(span_at(2, 4, sentence: 3)) == (51, 66)
+  expect mail.quote(span_at(1, 2)) == "Refund" and mail.byte_range(span_at(1, 2)) == (4, 10)
   expect mail.text_of(0) == "Re: Refund" and mail.text_of(3) == reply
 }
 
@@ -71,18 +71,20 @@ test "a request that's quoted or in a signature isn't even a near miss" {
     "Thanks\n-----Original Message-----\n\nI want a refund",
   )
 
-  expect tag(message.replace("\n", each("\n", "\r\n", "\r")))
-    == Report { tags: [], near_misses: [] }
+  expect tag_mail(message.replace("\n", each("\n", "\r\n", "\r"))) == empty_report
 }
 
 test "the subject doesn't negate the body" {
-  expect is_request_at(tag("Want a refund", "Broken or not"), at(1, 0, 3))
+  expect is_request_at(
+    tag_mail("Want a refund", subject: "Broken or not"),
+    span_at(0, 3, sentence: 1),
+  )
 }
 
 test "a quoted request doesn't hide that the real one is negated" {
-  matches: List<Match> = [Match { span: at(0, 3, 6), nearby: [], negated_by: at(0, 2, 3) }]
+  matches: List<Match> = [Match { span: span_at(3, 6), nearby: [], negated_by: span_at(2, 3) }]
   evidence: List<Evidence> = [Evidence { category: "refund", line: 3, matches, left_out: 0 }]
-  expect tag("I do not want a refund.\n> I want a refund.") == Report {
+  expect tag_mail("I do not want a refund.\n> I want a refund.") == Report {
     tags: [],
     near_misses: [NearMiss { category: "refund", reason: :negated, evidence }],
   }
@@ -92,12 +94,13 @@ test "a signature ends at a quotation, and a sentence where the number of signs 
   message = "Hi\n--\nAnn\n> our refund\n> > policy\nI want a refund"
   expect shown(message)
     == "body: Hi / signature: Ann / quoted: our refund / quoted: policy / body: I want a refund"
-  expect is_request_at(tag(message), at(4, 1, 4))
+  expect is_request_at(tag_mail(message), span_at(1, 4, sentence: 4))
 }
 
 test "a line that ends with wrote: is only quoted if a quotation comes next" {
   message = "Last week I wrote:\nI want a refund"
-  expect shown(message) == "body: Last week I wrote I want a refund" and tag(message).has("refund")
+  expect shown(message) == "body: Last week I wrote I want a refund"
+    and tag_mail(message).has("refund")
   expect shown("a\nb wrote: \n \t\n\n > c") == "body: a / quoted: b wrote / quoted: c"
   expect shown("a wrote:\n--\n> b") == "body: a wrote / quoted: b"
   expect shown("--\na\nb wrote:\n>\nc") == "signature: a / quoted: b wrote / body: c"
@@ -105,11 +108,11 @@ test "a line that ends with wrote: is only quoted if a quotation comes next" {
 
 test "quoted matches take no place under the cap or in the count" {
   message = "> I want a refund.\n".repeat(150) + "I want a refund."
-  expect is_request_at(tag(message), at(150, 1, 4))
+  expect is_request_at(tag_mail(message), span_at(1, 4, sentence: 150))
 }
 
 test "only the signs that start a line of the message aren't tokens" {
-  expect shown(">> a > b\n\t> \t>c\n> >\n>>d", "> s")
+  expect shown(">> a > b\n\t> \t>c\n> >\n>>d", subject: "> s")
     == "subject: > s / quoted: a > b c / quoted: d"
   expect shown(" -----Original Message-----\t\n--\na\n> b")
     == "quoted: Original Message / quoted: a / quoted: b"
@@ -125,5 +128,5 @@ test "in text that isn't given as mail, > is a token" {
   document = Document("> I want a refund")
   expect document.sentences == [[">", "I", "want", "a", "refund"]]
   expect document.section_of(0) == "body"
-  expect is_request_at(Tagger.parse(rules).tag(document.sentences), at(0, 2, 5))
+  expect is_request_at(Tagger.parse(rules).tag(document.sentences), span_at(2, 5))
 }

@@ -3,6 +3,7 @@
 import random { Rng }
 import tagrules { Document, Tagger }
 import tasks
+import ./helpers { numbered, pick }
 
 const category_count = 100
 const repeat_count = 4_000
@@ -26,27 +27,22 @@ const rules = [
 const lists = [`"a"`, `"a", "wN"`, `"a b", "b", "wN"`, `common`, `common, "wN"`]
 const terms = [`"a"`, `"b"`, `"a b"`, `("a" or "b")`, `("wN" or "a")`, `lN`, `(lN or common)`]
 
-fn pick(edit rng: Rng, choices: [Str]) -> Text { choices[rng.below(choices.size)] }
-
-fn numbered(text: Str) -> Text {
-  List.filled_by(category_count, n => text.replace("N", "{n}")).join(" ")
-}
-
 test "memory doesn't grow with a document's size times what shares a word" (seed: u64) {
   set_time_limit(120s)
   var rng = random.new(seed)
   rule =
     pick(edit rng, rules).replace("A", pick(edit rng, terms)).replace("B", pick(edit rng, terms))
-  var file = `list common = "a", "b" ` + numbered("list lN = {pick(edit rng, lists)} ")
-  file.add(numbered("category cN \{ {rule} }"))
+  var file =
+    `list common = "a", "b" ` + numbered("list lN = {pick(edit rng, lists)} ", category_count)
+  file.add(numbered("category cN \{ {rule} }", category_count))
 
   // One rule can name a word many times too, by a choice of all the lists.
-  choice = "({numbered("lN or")} common)"
+  choice = "({numbered("lN or", category_count)} common)"
   file.add(" category last \{ match {choice} {pick(edit rng, ["", `within 9999 of "w0"`])} }")
 
   tagger = Tagger.parse(file).with_cap(2)
   flood = pick(edit rng, ["a b ", "a b. ", "a a "]).repeat(repeat_count)
-  document = Document(flood + numbered("wN"))
+  document = Document(flood + numbered("wN", category_count))
 
   // The test fails if this goes over its limit.
   mentioned = tasks.isolated(limits: tasks.Limits { memory: memory_limit }, () => {
@@ -62,7 +58,8 @@ test "shared words cost little memory, however often each one comes" {
   set_time_limit(120s)
   words = List.filled_by(repeat_count, n => "\"v{n}\"").join(", ")
   rule = each(`match "wN" veto lN`, `match "wN" unless within 9999 of lN`)
-  file = "list common = {words} " + numbered("list lN = common, \"qN\" category cN \{ {rule} }")
+  file = "list common = {words} "
+    + numbered("list lN = common, \"qN\" category cN \{ {rule} }", category_count)
   tagger = Tagger.parse(file).with_cap(2)
   for times in [repeat_count, 100, 9, 8, 7, 6, 5, 4, 3, 2, 1] {
     document = Document(List.filled_by(repeat_count, n => "v{n / times} ").join("") + "w0 w1")
@@ -82,7 +79,7 @@ test "a rule that names many overlapping lists doesn't keep a copy of each" (see
     file.add("list l{n} = \"{rng.sample(words, 20).join("\", \"")}\" ")
   }
 
-  file.add("category a \{ match l0 {numbered("unless within 1 of lN")} }")
+  file.add("category a \{ match l0 {numbered("unless within 1 of lN", category_count)} }")
   tagger = Tagger.parse(file).with_cap(2)
   document = Document("{words.join(" ")} ".repeat(repeat_count / words.size))
   count = tasks.isolated(limits: tasks.Limits { memory: memory_limit }, () => {

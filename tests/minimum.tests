@@ -3,6 +3,7 @@
 import tagrules {
   Document, Evidence, Match, NearMiss, Reason, Report, SectionedDocument, Span, Tagger,
 }
+import ./helpers { tag, token_at }
 
 const usual = `
   category outage priority 1 minimum 3 {
@@ -25,18 +26,14 @@ fn summary(report: Report) -> Answer {
   )
 }
 
-fn tag(text: Str, rules: Str = usual) -> Report {
-  Tagger.parse(rules).tag(Document(text).sentences)
-}
-
-fn answer(text: Str, rules: Str = usual) -> Answer { summary(tag(text, rules)) }
+fn answer(rules: Str, text: Str) -> Answer { summary(tag(rules, text)) }
 
 fn lines(evidence: [Evidence]) -> List<Int> { evidence.map(piece => piece.line) }
 
 test "one strong clue reaches a minimum, and so do two weak ones" {
-  expect answer("The site is down.") == ([("outage", 3)], [])
+  expect answer(usual, "The site is down.") == ([("outage", 3)], [])
 
-  report = tag("It's slow, and then I get a timeout.")
+  report = tag(usual, "It's slow, and then I get a timeout.")
   expect summary(report) == ([("outage", 3)], [])
   expect lines(report.tags[0].evidence) == [3, 4]
 }
@@ -44,7 +41,7 @@ test "one strong clue reaches a minimum, and so do two weak ones" {
 test "a weak clue is too light however often it's repeated, under any cap" {
   (cap, listed) = each((100, 3), (1, 1))
   matches = List.filled_by(listed, start => {
-    Match { span: Span { sentence: 0, start, end: start + 1 }, nearby: [], negated_by: none }
+    Match { span: token_at(start), nearby: [], negated_by: none }
   })
 
   slow = Evidence { category: "outage", line: 3, matches, left_out: 3 - listed }
@@ -55,18 +52,19 @@ test "a weak clue is too light however often it's repeated, under any cap" {
 }
 
 test "a category only outranks another if it weighs enough" {
-  expect answer("How do I fix a timeout?") == ([("question", 1)], [("outage", :too_light(2, 3))])
-  expect answer("How do I log in? The site is down.")
+  expect answer(usual, "How do I fix a timeout?")
+    == ([("question", 1)], [("outage", :too_light(2, 3))])
+  expect answer(usual, "How do I log in? The site is down.")
     == ([("outage", 3)], [("question", :outranked("outage"))])
 }
 
 test "a vetoed or negated category isn't called too light" {
-  expect answer("Slow during planned maintenance.") is ([], [("outage", :vetoed([_]))])
-  expect answer("It's not down.") == ([], [("outage", :negated)])
+  expect answer(usual, "Slow during planned maintenance.") is ([], [("outage", :vetoed([_]))])
+  expect answer(usual, "It's not down.") == ([], [("outage", :negated)])
 }
 
 test "a negated rule adds nothing to a category that's too light" {
-  report = tag("It's not down, just slow.")
+  report = tag(usual, "It's not down, just slow.")
   expect summary(report) == ([], [("outage", :too_light(1, 3))])
   expect lines(report.near_misses[0].evidence) == [3]
 }
@@ -79,13 +77,13 @@ test "a minimum isn't inherited, and evidence that's too light still counts abov
     }
     `
 
-  expect answer("The invoice asks for money.", rules)
+  expect answer(rules, "The invoice asks for money.")
     == ([("billing", 2), ("billing/invoice", 1)], [("billing/refund", :too_light(1, 2))])
 }
 
 test "too light is the reason, even if a rival would have won" {
   rules = `category a minimum 5 { match "x" } category b priority 1 { match "x" } exclusive a, b`
-  expect answer("x", rules) == ([("b", 1)], [("a", :too_light(1, 5))])
+  expect answer(rules, "x") == ([("b", 1)], [("a", :too_light(1, 5))])
 }
 
 test "below a category that's too light, nothing is assigned or outranks another" {
@@ -98,7 +96,7 @@ test "below a category that's too light, nothing is assigned or outranks another
     exclusive a/heavy, b
     `
 
-  expect answer("x", rules)
+  expect answer(rules, "x")
     == (
       [("b", 1)],
       [("a", :too_light(4, 9)), ("a/heavy", :parent_lost), ("a/light", :too_light(1, 2))],
@@ -107,8 +105,8 @@ test "below a category that's too light, nothing is assigned or outranks another
 
 test "a vetoed child adds nothing toward its parent's minimum" {
   rules = `category a minimum 2 { match "x" category b { match "x" veto "y" } }`
-  expect answer("x", rules) == ([("a", 2), ("a/b", 1)], [])
-  expect answer("x y", rules) is ([], [("a", :too_light(1, 2)), ("a/b", :vetoed([_]))])
+  expect answer(rules, "x") == ([("a", 2), ("a/b", 1)], [])
+  expect answer(rules, "x y") is ([], [("a", :too_light(1, 2)), ("a/b", :vetoed([_]))])
 }
 
 fn mail_answer(message: Str) -> Answer {
@@ -123,17 +121,17 @@ test "clues add up across a mail's sections, except for those that are skipped" 
 
 test "the greatest minimum can be missed by one, met or passed" {
   rules = `category a minimum 4294967295 { match "x" weight 4294967294 match "y" match "z" }`
-  expect answer("x", rules) == ([], [("a", :too_light(4_294_967_294, 4_294_967_295))])
-  expect answer("x y", rules) == ([("a", 4_294_967_295)], [])
-  expect answer("x y z", rules) == ([("a", 4_294_967_296)], [])
+  expect answer(rules, "x") == ([], [("a", :too_light(4_294_967_294, 4_294_967_295))])
+  expect answer(rules, "x y") == ([("a", 4_294_967_295)], [])
+  expect answer(rules, "x y z") == ([("a", 4_294_967_296)], [])
 }
 
-test "`minimum` can still be a name" {
-  expect answer("x", `category minimum minimum 2 { match "x" weight 2 }`) == ([("minimum", 2)], [])
-  expect answer("x", `list minimum = "x" category minimum { match minimum }`)
+test "`minimum` can be a name" {
+  expect answer(`category minimum minimum 2 { match "x" weight 2 }`, "x") == ([("minimum", 2)], [])
+  expect answer(`list minimum = "x" category minimum { match minimum }`, "x")
     == ([("minimum", 1)], [])
 }
 
 test "the reason is shown with both numbers" {
-  expect "{tag("Timeout").near_misses[0].reason}" == "too light, with weight 2 and minimum 3"
+  expect "{tag(usual, "Timeout").near_misses[0].reason}" == "too light, with weight 2 and minimum 3"
 }

@@ -2,13 +2,9 @@
 
 import tagrules { Document, Tagger }
 import unicode
+import ./helpers { refusal, tag }
 
 fn rule(phrase: Str) -> Text { "category a \{ match \"{phrase}\" }" }
-
-fn refusal(rules: Str) -> Text {
-  _ = Tagger.parse(rules) catch e { return "{e.line}:{e.column}: {e.message}" }
-  "accepted"
-}
 
 fn ignored(column: Int, mark: Char, end: Str) -> Text {
   "1:{column}: the `{mark}` at the {end} of this phrase would be ignored, since documents drop it"
@@ -32,7 +28,7 @@ test "that goes for every phrase in a rule file" {
 
 test "a phrase may have tokens at its ends, and punctuation between its words" {
   phrase = each("C#", "C++", "5%", "@acme", "e-mail", "don't", "example.com", " refund ", "*️⃣")
-  expect Tagger.parse(rule(phrase)).tag(Document(phrase).sentences).has("a")
+  expect tag(rule(phrase), phrase).has("a")
 }
 
 // Every punctuation mark and symbol that a phrase can hold, and the apostrophe that's a letter.

@@ -1,11 +1,10 @@
 // Where rules look, in a document that has sections.
 
 import tagrules { Document, Report, SectionedDocument, Sections, Span, Tagger }
-
-const nothing = Report { tags: [], near_misses: [] }
+import ./helpers { empty_report, token_at }
 
 // Each section is a name and a text. The report has to be the same from a caller's own tokens.
-fn tag(rules: Str, parts: [(Str, Str)]) -> Report {
+fn tag_parts(rules: Str, parts: [(Str, Str)]) -> Report {
   var document = SectionedDocument.new(), own_tokens = Sections.new()
   for (name, text) in parts {
     document.add(name, text)
@@ -18,7 +17,7 @@ fn tag(rules: Str, parts: [(Str, Str)]) -> Report {
   report
 }
 
-fn first_token(sentence: Size) -> Span { Span { sentence, start: 0, end: 1 } }
+fn first_token(sentence: Size) -> Span { token_at(0, sentence: sentence) }
 
 fn spans(report: Report) -> List<Span> {
   report.tags[0].evidence[0].matches.map(found => found.span)
@@ -26,29 +25,29 @@ fn spans(report: Report) -> List<Span> {
 
 test "a part with an `in` looks only there, and one with none looks everywhere" {
   parts = [("subject", "x"), ("Abstract 1", "x"), ("body", "x"), ("subject", "x")]
-  expect spans(tag(`category a { match "x" in subject }`, parts)) == [0, 3].map(first_token)
-  expect spans(tag(`category a { match "x" in (body or subject) }`, parts))
+  expect spans(tag_parts(`category a { match "x" in subject }`, parts)) == [0, 3].map(first_token)
+  expect spans(tag_parts(`category a { match "x" in (body or subject) }`, parts))
     == [0, 2, 3].map(first_token)
-  expect spans(tag(`category a { match "x" }`, parts)) == [0, 1, 2, 3].map(first_token)
-  expect tag(`category a { match "x" in quoted }`, parts) == nothing
+  expect spans(tag_parts(`category a { match "x" }`, parts)) == [0, 1, 2, 3].map(first_token)
+  expect tag_parts(`category a { match "x" in quoted }`, parts) == empty_report
 }
 
 test "a veto only blocks from where it looks" {
   rules = `category a { match "x" veto "y" in subject }`
-  expect tag(rules, [("body", "x y"), ("Subject", "y")]).has("a")
-  expect tag(rules, [("body", "x"), ("subject", "y")]).near_misses[0].reason is :vetoed(_)
+  expect tag_parts(rules, [("body", "x y"), ("Subject", "y")]).has("a")
+  expect tag_parts(rules, [("body", "x"), ("subject", "y")]).near_misses[0].reason is :vetoed(_)
 }
 
 test "a match where a rule doesn't look neither makes a near miss nor hides one" {
   rules = `category a { match "x" unless within 1 after "not" in body }`
-  expect tag(rules, [("quoted", "not x")]) == nothing
-  expect tag(rules, [("quoted", "x"), ("body", "not x")]).near_misses[0].reason == :negated
+  expect tag_parts(rules, [("quoted", "not x")]) == empty_report
+  expect tag_parts(rules, [("quoted", "x"), ("body", "not x")]).near_misses[0].reason == :negated
 }
 
 test "nothing reaches from one section to the next, even if they have the same name" {
   parts = [(each("subject", "body"), "x"), ("body", "y")]
-  expect tag(`category a { match "x y" match "x" within 9 of "y" }`, parts) == nothing
-  expect tag(`category a { match "y" unless within 9 of "x" }`, parts).has("a")
+  expect tag_parts(`category a { match "x y" match "x" within 9 of "y" }`, parts) == empty_report
+  expect tag_parts(`category a { match "y" unless within 9 of "x" }`, parts).has("a")
 }
 
 test "a document that isn't in sections is all body" {
@@ -60,24 +59,25 @@ test "a document that isn't in sections is all body" {
 test "skips add up and apply to the whole file, but an `in` can still look there" {
   rules = `skip quoted category a { match "x" } skip signature, quoted`
   parts = [("quoted", "x"), ("signature", "x"), ("other", "x")]
-  expect spans(tag(rules, parts)) == [first_token(2)]
-  expect spans(tag(rules.replace(`"x"`, `"x" in quoted`), parts)) == [first_token(0)]
+  expect spans(tag_parts(rules, parts)) == [first_token(2)]
+  expect spans(tag_parts(rules.replace(`"x"`, `"x" in quoted`), parts)) == [first_token(0)]
 }
 
 test "skipping `body` skips all of a document that isn't in sections" {
-  expect Tagger.parse(`skip body category a { match "x" }`).tag([["x"]]) == nothing
+  expect Tagger.parse(`skip body category a { match "x" }`).tag([["x"]]) == empty_report
 }
 
 test "each part of an `and` looks in its own sections" {
   rules = `sections title, notes skip notes category a { match "x" in (title or notes) and "y" }`
-  report = tag(rules, [("title", "x"), ("notes", "x y"), ("abstract", "y")])
+  report = tag_parts(rules, [("title", "x"), ("notes", "x y"), ("abstract", "y")])
   expect report.tags.map(found => (found.category, found.weight)) == [("a", 1)]
   expect spans(report) == [0, 1, 2].map(first_token) and report.tags[0].evidence[0].count() == 3
-  expect tag(rules, [("title", "x"), ("notes", "x y")]) == nothing
+  expect tag_parts(rules, [("title", "x"), ("notes", "x y")]) == empty_report
 }
 
-test "the new keywords can still be names" {
-  expect tag(`list in = "x" category skip { match in }`, [("body", "x")]).categories() == ["skip"]
+test "`in` and `skip` can be names" {
+  expect tag_parts(`list in = "x" category skip { match in }`, [("body", "x")]).categories()
+    == ["skip"]
   rules = `list in = "x" list skip = in sections in, skip skip skip category in { match in in in }`
-  expect spans(tag(rules, [("skip", "x"), ("in", "x")])) == [first_token(1)]
+  expect spans(tag_parts(rules, [("skip", "x"), ("in", "x")])) == [first_token(1)]
 }

@@ -2,6 +2,7 @@
 // knows where it put each word, so a test needn't ask the package.
 
 import random { Rng }
+import ./helpers { pick }
 
 // Each row is one word, typed in several ways. The plain tagger only sees the first.
 const spellings: List<List<Text>> = [
@@ -84,5 +85,3 @@ fn spell(edit rng: Rng, word: Text) -> Text {
   row = spellings.first_where(ways => ways[0] == word) else return word
   pick(edit rng, row)
 }
-
-fn pick(edit rng: Rng, choices: [Text]) -> Text { choices[rng.below(choices.size)] }
