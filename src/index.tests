@@ -1,19 +1,6 @@
+import ./letters { places_in, terms }
 import ./patterns { Clause, Neighbor }
-import ./phrases { FoundPhrase }
 import ./spans { Reach, Span }
-
-// In these tests each letter is a word and a term.
-fn terms(letters: Str) -> List<Term> { letters.bytes.map(letter => Term { number: letter }) }
-
-fn places_of(letters: Str) -> Places {
-  all = terms(letters)
-  Places.new(List.filled_by(all.size, start => {
-    FoundPhrase {
-      terms: all[start..start + 1],
-      spans: [Span { sentence: 0, start, end: start + 1 }],
-    }
-  }))
-}
 
 fn next_to(letters: Str) -> Neighbor {
   Neighbor { terms: terms(letters), reach: Reach { distance: 1, side: :either } }
@@ -29,7 +16,7 @@ fn sample() -> Index {
 }
 
 fn candidates(letters: Str) -> List<Int> {
-  sample().candidates(places_of(letters)).map(n => Int(n))
+  sample().candidates(places_in(letters)).map(n => Int(n))
 }
 
 test "only the patterns whose required terms are all there are candidates" {
@@ -44,6 +31,6 @@ test "a pattern is filed under the terms that the fewest others mention" {
 }
 
 test "a negated near miss is found, and a candidate that doesn't match isn't" {
-  findings = sample().check(places_of("nepxc"), cap: none)
+  findings = sample().check(places_in("nepxc"), cap: none)
   expect findings.map(finding => (Int(finding.number), finding.outcome.is_negated)) == [(3, true)]
 }

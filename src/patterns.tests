@@ -1,24 +1,6 @@
 import random
-import ./phrases { FoundPhrase }
+import ./letters { places_in, terms }
 import /tests/helpers { token_at }
-
-// In these tests each letter is a word and a term, and a period ends a sentence.
-fn terms(letters: Str) -> List<Term> { letters.bytes.map(letter => Term { number: letter }) }
-
-fn places_in(text: Str) -> Places {
-  sentences = text.split('.').map(terms)
-  var phrases = List<FoundPhrase>()
-  for sentence, words in sentences {
-    for start in 0..words.size {
-      phrases.push(FoundPhrase {
-        terms: words[start..start + 1],
-        spans: [token_at(start, sentence)],
-      })
-    }
-  }
-
-  Places.new(phrases)
-}
 
 fn check(clauses: List<Clause>, text: Str) -> Outcome? {
   Pattern { clauses }.check(places_in(text), cap: none)
