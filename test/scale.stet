@@ -35,15 +35,74 @@ fn many_rules() -> Text {
   text + "exclusive {List.filled_by(rule_count, n => "c{n}").join(", ")} }"
 }
 
+fn check_many_rules() {
+  rules = many_rules()
+  start = Clock.monotonic()
+  tagger = Tagger.parse(rules)
+  check("parse {rule_count} rules", tagger.categories().size == rule_count + 1, start)
+
+  check_tickets(tagger)
+  check_every_rule_matching(tagger)
+}
+
+fn check_tickets(tagger: Tagger) {
+  start = Clock.monotonic()
+  filler = "Thanks for getting back to me about the order that I placed last week. ".repeat(7)
+  are_tagged = List.filled_by(10_000, n => {
+    ticket = Document("{filler}Please do{n % list_size} my item{n}.")
+    tagger.tag(ticket.sentences).categories() == ["all", "all/c{n}"]
+  })
+
+  check("10,000 tickets of 100 words", are_tagged.all(is_tagged => is_tagged), start)
+}
+
+fn check_every_rule_matching(tagger: Tagger) {
+  for (what, mark) in [("document", ". "), ("sentence", ", ")] {
+    start = Clock.monotonic()
+    everything = Document(List.filled_by(rule_count, n => "Please do1 item{n}{mark}").join(""))
+    report = tagger.tag(everything.sentences)
+    is_last_best = report.categories() == ["all", "all/c{rule_count - 1}"]
+    check(
+      "one {what} that matches every rule",
+      is_last_best and report.near_misses.size == rule_count - 1,
+      start,
+    )
+  }
+}
+
+fn check_long_sentence() {
+  start = Clock.monotonic()
+  far = Tagger.parse(`category a { match "a" within 9999999 of "b" unless within 1 after "not" }`)
+  sentence = Document("a b not a ".repeat(250_000))
+  matches = far.with_cap(none).tag(sentence.sentences).tags[0].evidence[0].matches
+  check("one sentence of a million words", matches.size == 250_000, start)
+}
+
+fn check_long_phrase() {
+  start = Clock.monotonic()
+  long = Tagger.parse("category a \{ match \"{"ha ".repeat(2_000)}\" }").with_cap(none)
+  laughs = long.tag(Document("ha ".repeat(4_000)).sentences).tags[0].evidence[0].matches
+  check("a phrase of one word 2,000 times", laughs.size == 2_001, start)
+}
+
 // Several long lists have the same words. Each word is also in a short list, and has its own rule.
-fn overlapping_lists() -> Text {
-  var text = "list products = {List.filled_by(list_size, n => "\"p{n}\"").join(", ")}\n"
-  for n in 0..6 { text.add("list long{n} = products, \"other{n}\"\n") }
+fn check_overlapping_lists() {
+  start = Clock.monotonic()
+  var rules = "list products = {List.filled_by(list_size, n => "\"p{n}\"").join(", ")}\n"
+  for n in 0..6 { rules.add("list long{n} = products, \"other{n}\"\n") }
   for n in 0..list_size {
-    text.add("list short{n} = \"p{n}\", \"alias{n}\" category c{n} \{ match \"p{n}\" }\n")
+    rules.add("list short{n} = \"p{n}\", \"alias{n}\" category c{n} \{ match \"p{n}\" }\n")
   }
 
-  text + `category last { match "x" within 1 after products }`
+  rules.add(`category last { match "x" within 1 after products }`)
+
+  catalog = Document(List.filled_by(list_size, n => "p{n} {"x ".repeat(20)}").join("").repeat(8))
+  tags = Tagger.parse(rules).tag(catalog.sentences).tags
+  check(
+    "a long list whose words are in other lists too",
+    tags.size == list_size + 1 and tags[list_size].evidence[0].count() == 8 * list_size,
+    start,
+  )
 }
 
 // List N has the words whose numbers have bit N set, so no two words are in just the same lists.
@@ -123,52 +182,10 @@ fn check_minimums() {
 }
 
 fn main() {
-  rules = many_rules()
-  var start = Clock.monotonic()
-  tagger = Tagger.parse(rules)
-  check("parse {rule_count} rules", tagger.categories().size == rule_count + 1, start)
-
-  start = Clock.monotonic()
-  filler = "Thanks for getting back to me about the order that I placed last week. ".repeat(7)
-  are_tagged = List.filled_by(10_000, n => {
-    ticket = Document("{filler}Please do{n % list_size} my item{n}.")
-    tagger.tag(ticket.sentences).categories() == ["all", "all/c{n}"]
-  })
-
-  check("10,000 tickets of 100 words", are_tagged.all(is_tagged => is_tagged), start)
-
-  for (what, mark) in [("document", ". "), ("sentence", ", ")] {
-    start = Clock.monotonic()
-    everything = Document(List.filled_by(rule_count, n => "Please do1 item{n}{mark}").join(""))
-    report = tagger.tag(everything.sentences)
-    is_last_best = report.categories() == ["all", "all/c{rule_count - 1}"]
-    check(
-      "one {what} that matches every rule",
-      is_last_best and report.near_misses.size == rule_count - 1,
-      start,
-    )
-  }
-
-  start = Clock.monotonic()
-  far = Tagger.parse(`category a { match "a" within 9999999 of "b" unless within 1 after "not" }`)
-  sentence = Document("a b not a ".repeat(250_000))
-  matches = far.with_cap(none).tag(sentence.sentences).tags[0].evidence[0].matches
-  check("one sentence of a million words", matches.size == 250_000, start)
-
-  start = Clock.monotonic()
-  long = Tagger.parse("category a \{ match \"{"ha ".repeat(2_000)}\" }").with_cap(none)
-  laughs = long.tag(Document("ha ".repeat(4_000)).sentences).tags[0].evidence[0].matches
-  check("a phrase of one word 2,000 times", laughs.size == 2_001, start)
-
-  start = Clock.monotonic()
-  catalog = Document(List.filled_by(list_size, n => "p{n} {"x ".repeat(20)}").join("").repeat(8))
-  tags = Tagger.parse(overlapping_lists()).tag(catalog.sentences).tags
-  check(
-    "a long list whose words are in other lists too",
-    tags.size == list_size + 1 and tags[list_size].evidence[0].count() == 8 * list_size,
-    start,
-  )
-
+  check_many_rules()
+  check_long_sentence()
+  check_long_phrase()
+  check_overlapping_lists()
   check_scattered_lists()
   check_long_mail()
   check_joined_marks()
