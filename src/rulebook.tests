@@ -79,6 +79,11 @@ test "any other minimum is refused, at that number" {
   expect refusal(`category a minimum { }`) == "1:20: expected a minimum from 1 to 4294967295"
 }
 
+test "a weight with a fraction is refused at its period" {
+  expect refusal(`category a { match "x" weight 2.5 }`)
+    == "1:32: expected `match`, `veto`, `category`, `exclusive` or `}`"
+}
+
 test "an exclusive names different categories, from where it stands" {
   tree = `category a { category x {} category y {} exclusive x, y } category b {}`
   expect refusal("{tree}\nexclusive a/x, b") == "accepted"

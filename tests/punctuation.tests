@@ -17,6 +17,7 @@ test "a phrase that would lose the punctuation at an end is refused" {
   expect refusal(rule("help!")) == ignored(20, '!', "end")
   expect refusal(rule(" -1")) == ignored(20, '-', "start")
   expect refusal(rule("help?! ")) == ignored(20, '!', "end")
+  expect refusal(rule("５０％")) == ignored(20, '％', "end")
 }
 
 test "that goes for every phrase in a rule file" {
@@ -24,6 +25,12 @@ test "that goes for every phrase in a rule file" {
   expect refusal(`category a { match "x" veto "Inc." }`) == ignored(29, '.', "end")
   expect refusal(`category a { match "x" within 1 of ("y" or "z!") }`) == ignored(44, '!', "end")
   expect refusal(`category a { match "x" unless within 1 of "no," }`) == ignored(43, ',', "end")
+}
+
+test "the error shows the mark at the start first, and a sentence's end before either" {
+  expect refusal(rule("(x)")) == ignored(20, '(', "start")
+  expect refusal(rule("a. B!"))
+    == "1:20: a sentence ends inside this phrase, so it could never match"
 }
 
 test "a phrase may have tokens at its ends, and punctuation between its words" {
