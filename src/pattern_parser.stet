@@ -1,12 +1,13 @@
 // Reads a pattern:
 //
-//     pattern  = clause ("and" clause)*
-//     clause   = terms neighbor* ("unless" neighbor)* ("in" sections)?
-//     neighbor = "within" NUMBER ("of" | "before" | "after") terms
-//     terms    = term | "(" term ("or" term)* ")"
-//     sections = NAME | "(" NAME ("or" NAME)* ")"
+//     pattern   = clause ("and" clause)*
+//     clause    = terms neighbor* ("unless" neighbor)* ("in" sections)?
+//     neighbor  = "within" NUMBER ("of" | "before" | "after") terms
+//     terms     = choice(term)
+//     sections  = choice(NAME)
+//     choice(x) = x | "(" x ("or" x)* ")"
 
-import scan { Scanner }
+import scan { ParseError, Scanner }
 import ./patterns { Clause, Neighbor, Pattern }
 import ./phrases { Term }
 import ./spans { Reach, Side }
@@ -45,20 +46,6 @@ fn read_clause(edit input: Scanner, edit vocabulary: Vocabulary) -> Clause {
   clause
 }
 
-fn read_sections(edit input: Scanner, vocabulary: Vocabulary) -> List<Text> {
-  claim if succeeds { input.remaining() <= (old input).remaining() }
-
-  is_choice = input.eat_token("(")
-  var names: List<Text> = [vocabulary.expect_section(edit input)]
-  if is_choice {
-    while eat_keyword(edit input, "or") { names.push(vocabulary.expect_section(edit input)) }
-    if not input.eat_token(")") { fail input.error("expected `or` or `)`") }
-  }
-
-  refuse(edit input, "or", "put a choice of sections in parentheses")
-  names
-}
-
 fn read_neighbor(edit input: Scanner, edit vocabulary: Vocabulary) -> Neighbor {
   claim if succeeds { input.remaining() <= (old input).remaining() }
 
@@ -77,16 +64,33 @@ fn read_neighbor(edit input: Scanner, edit vocabulary: Vocabulary) -> Neighbor {
 fn read_terms(edit input: Scanner, edit vocabulary: Vocabulary) -> List<Term> {
   claim if succeeds { input.remaining() <= (old input).remaining() }
 
-  is_choice = input.eat_token("(")
-  var terms: List<Term> = [vocabulary.read_term(edit input)]
-  if is_choice {
-    while eat_keyword(edit input, "or") { terms.push(vocabulary.read_term(edit input)) }
-    if not input.eat_token(")") { fail input.error("expected `or` or `)`") }
-  }
+  terms = read_choice(edit input, scanner => vocabulary.read_term(edit scanner))
 
   // People would read `a or b within 3 of c` in two ways.
   refuse(edit input, "or", "put a choice of phrases in parentheses, or write a rule for each")
   terms
+}
+
+fn read_sections(edit input: Scanner, vocabulary: Vocabulary) -> List<Text> {
+  claim if succeeds { input.remaining() <= (old input).remaining() }
+
+  names = read_choice(edit input, scanner => vocabulary.expect_section(edit scanner))
+  refuse(edit input, "or", "put a choice of sections in parentheses")
+  names
+}
+
+fn read_choice<T: Owned>(
+  edit input: Scanner,
+  read_one: fn(edit Scanner) -> T fails ParseError,
+) -> List<T> {
+  claim if succeeds { input.remaining() <= (old input).remaining() }
+
+  if not input.eat_token("(") { return [read_one(edit input)] }
+
+  var choices: List<T> = [read_one(edit input)]
+  while eat_keyword(edit input, "or") { choices.push(read_one(edit input)) }
+  if not input.eat_token(")") { fail input.error("expected `or` or `)`") }
+  choices
 }
 
 fn refuse(edit input: Scanner, keyword: Str, message: Str) {

@@ -122,19 +122,6 @@ fn Draft.open_category(edit self, edit input: Scanner) {
   @open = @hierarchy.add(Category { path, parent: @open, priority, minimum })
 }
 
-fn read_minimum(edit input: Scanner) -> u32? {
-  claim if succeeds { input.remaining() <= (old input).remaining() }
-
-  if not eat_keyword(edit input, "minimum") { return none }
-  start = syntax.next_offset(edit input)
-  what = "a minimum from 1 to {u32.max_value()}"
-  minimum = syntax.expect_number(edit input, what, 1, u32.max_value())
-
-  // "2.5" and "1,000" are refused where they start, and not at their punctuation.
-  if input.peek() is some('.' | ',') { fail input.error_at(start, "expected {what}") }
-  u32(minimum)
-}
-
 fn Draft.full_path(self, name: Str) -> Text {
   parent = @open else return name
   "{@hierarchy.categories[parent].path}/{name}"
@@ -158,9 +145,33 @@ fn read_weight(edit input: Scanner) -> u32 {
   claim if succeeds { input.remaining() <= (old input).remaining() }
 
   if not eat_keyword(edit input, "weight") { return 1 }
-  most = u32.max_value()
-  u32(syntax.expect_number(edit input, "a weight from 1 to {most}", 1, most))
+  expect_amount(edit input, "weight")
 }
+
+fn read_minimum(edit input: Scanner) -> u32? {
+  claim if succeeds { input.remaining() <= (old input).remaining() }
+
+  if not eat_keyword(edit input, "minimum") { return none }
+  start = syntax.next_offset(edit input)
+  minimum = expect_amount(edit input, "minimum")
+
+  // A minimum of "2.5" or "1,000" is refused where it starts. Such a weight is only refused at its
+  // punctuation, which can't begin the next statement.
+  if input.peek() is some('.' | ',') {
+    fail input.error_at(start, "expected {describe_amount("minimum")}")
+  }
+
+  minimum
+}
+
+// Reads the number of a weight or a minimum.
+fn expect_amount(edit input: Scanner, noun: Str) -> u32 {
+  claim if succeeds { input.remaining() <= (old input).remaining() }
+
+  u32(syntax.expect_number(edit input, describe_amount(noun), 1, u32.max_value()))
+}
+
+fn describe_amount(noun: Str) -> Text { "a {noun} from 1 to {u32.max_value()}" }
 
 fn Draft.read_group(edit self, edit input: Scanner) {
   claim if succeeds { input.remaining() <= (old input).remaining() }
