@@ -26,6 +26,7 @@ import ./src/sections { outline_of }
 import ./src/spans
 import ./src/tokens
 import ./src/unseen { finds_the_same, looks_in }
+import ./src/words { word_key }
 
 pub type Document = tokens.Document
 pub type SectionedDocument = sectioned.SectionedDocument
@@ -168,7 +169,7 @@ fn Tagger.places_in(self, sentences: [List<Text>], outline: Outline) -> Places {
       result.has(term, span)
         == (span.is_inside(sentences)
           and @book.table.has(
-            sentences[span.sentence][span.start..span.end].map(token => tokens.word_key(token)),
+            sentences[span.sentence][span.start..span.end].map(token => word_key(token)),
             term,
           ))
     }
@@ -182,6 +183,6 @@ fn Tagger.places_in(self, sentences: [List<Text>], outline: Outline) -> Places {
     }
   }
 
-  keys = sentences.map(sentence => sentence.map(token => tokens.word_key(token)))
+  keys = sentences.map(sentence => sentence.map(token => word_key(token)))
   Places.new(@book.table.find(keys), Layout.new(outline, @book.skipped))
 }

@@ -1,6 +1,6 @@
-// Splits ordinary text into sentences of tokens, and says when two tokens are the same word.
+// Splits ordinary text into sentences of tokens.
 
-import unicode
+import ./characters
 import ./outline
 import ./spans { Span }
 import ./words
@@ -44,14 +44,6 @@ pub spec fn Tokens.are_in(self, text: Str) -> Bool {
     and every number, sentence in @sentences { are_at(text, sentence, @offsets[number]) }
 }
 
-// The periods, question marks and the like of every script, as the first and last of each range.
-const terminals = unicode.property_ranges("Sentence_Terminal") else panic("Unicode lists these")
-
-const line_breaks = "\n\r\u{b}\u{c}\u{85}\u{2028}"
-
-// Unicode calls these punctuation, but without them "C#" would be "C", and "5%" would be "5".
-const meaningful_marks = "#%&@"
-
 // Splits text into words and symbols, and drops the punctuation. A sentence ends at a period or the
 // like, whatever the case of the next word, or at a line that has no tokens. A single line break
 // doesn't end one, since mail is often wrapped.
@@ -84,15 +76,18 @@ pub fn Tokens.within(text: Str, stretches: [Stretch]) -> Tokens {
 
       prove offset + piece.size <= stretch.end
       prove appears_at(text, piece, offset)
-      if starts_with_one_of(piece, line_breaks) {
-        starts_sentence = starts_sentence or is_line_blank
-        is_line_blank = true
-      } else if piece.chars.first() is some(first) and ends_sentence(first) {
-        starts_sentence = true
-      } else if piece.chars.any(is_token_char) or words.starts_with_bullet(piece) {
-        found.push(piece, offset, starts_sentence)
-        starts_sentence = false
-        is_line_blank = false
+      match characters.kind_of(piece) {
+        :token => {
+          found.push(piece, offset, starts_sentence)
+          starts_sentence = false
+          is_line_blank = false
+        }
+        :dropped => {}
+        :sentence_end => starts_sentence = true
+        :line_break => {
+          starts_sentence = starts_sentence or is_line_blank
+          is_line_blank = true
+        }
       }
 
       offset += piece.size
@@ -107,14 +102,14 @@ pub fn split(text: Str) -> List<List<Text>> { Document.new(text).sentences }
 // Returns the first mark that's dropped before any of a text's tokens, and the last that's dropped
 // after all of them. The text has to have a token.
 pub fn outer_punctuation(text: Str) -> (Char?, Char?) {
-  if not text.chars.any(words.is_punctuation) { return (none, none) }
+  if not text.chars.any(characters.is_dropped_mark) { return (none, none) }
 
   Tokens { sentences, offsets } = Tokens.new(text)
   last = sentences.size - 1
   whole = Span { sentence: last, start: 0, end: sentences[last].size }
   (_, end) = bytes_of(whole, sentences[last], offsets[last])
-  leading = text[..offsets[0][0]].char_list().first_where(words.is_punctuation)
-  trailing = text[end..].char_list().last_where(words.is_punctuation)
+  leading = text[..offsets[0][0]].char_list().first_where(characters.is_dropped_mark)
+  trailing = text[end..].char_list().last_where(characters.is_dropped_mark)
   (leading, trailing)
 }
 
@@ -127,25 +122,6 @@ fn Tokens.push(edit self, token: Str, offset: Size, starts_sentence: Bool) {
   last = @sentences.size - 1
   @sentences[last].push(token)
   @offsets[last].push(offset)
-}
-
-fn starts_with_one_of(piece: Str, set: Str) -> Bool {
-  piece.chars.first() is some(first) and set.chars.any(c => c == first)
-}
-
-fn ends_sentence(c: Char) -> Bool {
-  if words.is_ellipsis(c) or c == '\u{2029}' { return true }  // That separates paragraphs.
-
-  unicode.category(c).label[0] == 'P'
-    and terminals.chunks(2).any(range => range[0] <= Int(c) <= range[1])
-}
-
-fn is_token_char(c: Char) -> Bool {
-  match unicode.category(c).label[0] {
-    'L' => not words.is_apostrophe(c)
-    'N' | 'S' => true
-    else => meaningful_marks.chars.any(mark => mark == c)
-  }
 }
 
 // Returns where a span of this document starts and ends in `text`, in bytes.
@@ -176,20 +152,4 @@ pub fn Document.section_of(self, sentence: Size) -> Str {
 pub fn Document.quote(self, span: Span) -> Str {
   (start, end) = @byte_range(span)
   @text[start..end]
-}
-
-// Two tokens are the same word if they have the same key. That ignores case, how an accent is
-// encoded, how an apostrophe is typed, and invisible characters such as a soft hyphen.
-pub fn word_key(token: Str) -> Text {
-  if token.is_ascii() and not token.has('`') { return token.trim().lower_ascii() }
-
-  var visible = ""
-  for c in token.chars {
-    if not unicode.is_default_ignorable(c) {
-      visible.push_char(if words.is_apostrophe(c) { '\'' } else { c })
-    }
-  }
-
-  // Folding can bring an apostrophe back, since "ŉ" becomes ʼ and an n.
-  unicode.name_key(visible).replace("\u{2bc}", "'")
 }

@@ -1,3 +1,6 @@
+import unicode
+import ./words { word_key }
+
 // Shows the tokens with a space between them, and " / " between sentences.
 fn shown(text: Str) -> Text { split(text).map(tokens => tokens.join(" ")).join(" / ") }
 
@@ -72,13 +75,6 @@ test "each token is where the document says it is" (text: Text) {
       expect document.quote(Span { sentence, start, end: start + 1 }) == token
     }
   }
-}
-
-test "a word is the same however it's typed, but its accents count" {
-  expect word_key(each("DON'T", "Don’t", "don‘t", "donʼt", "do\u{ad}n't")) == "don't"
-  expect word_key(each("CAFÉ", "cafe\u{301}")) == word_key("café")
-  expect word_key(each("ŉ", "ʼN")) == "'n"
-  expect word_key("café") != word_key("cafe")
 }
 
 // Unicode joins a few signs, such as these, to whatever character comes next.

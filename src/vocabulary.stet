@@ -5,6 +5,7 @@ import ./outline
 import ./phrases { PhraseTable, Term }
 import ./syntax
 import ./tokens
+import ./words { word_key }
 
 // The keys of a phrase's words.
 type Phrase = List<Text>
@@ -105,7 +106,7 @@ fn Vocabulary.eat_phrase(self, edit input: Scanner) -> Phrase? {
     [] => fail input.error_at(start, "this phrase has no words")
     [words] => {
       if @tokenizer is :standard { refuse_outer_punctuation(input, start, quoted) }
-      words.map(word => tokens.word_key(word))
+      words.map(word => word_key(word))
     }
     else =>
       fail input.error_at(start, "a sentence ends inside this phrase, so it could never match")

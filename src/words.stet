@@ -1,6 +1,10 @@
-// Finds where the words of a text start and end.
+// Finds where the words of a text start and end, and says when two are the same word.
 
 import unicode
+import ./characters {
+  is_apostrophe, is_format_sign, is_mark_or_space, joins_words, starts_with_bullet,
+  starts_with_word,
+}
 
 pub spec fn joined(parts: [Str]) -> [u8] { parts.flat_map(part => part.bytes) }
 
@@ -41,68 +45,31 @@ pub fn pieces(text: Str) -> List<Str> {
 // stop short of any punctuation, space or bullet.
 fn first_part(grapheme: Str) -> Str {
   if grapheme.size == 1 { return grapheme }
-  if grapheme.chars.first() is some(first) and unicode.category(first).label == "Cf" {
+  if grapheme.chars.first() is some(first) and is_format_sign(first) {
     return grapheme[..first.utf8_size()]
   }
 
   for (at, c) in unicode.char_indices(grapheme) {
-    is_gap = is_punctuation(c) or unicode.category(c).label[0] == 'Z'
-    if at > 0 and (is_gap or starts_with_bullet(grapheme[at..])) { return grapheme[..at] }
+    if at > 0 and (is_mark_or_space(c) or starts_with_bullet(grapheme[at..])) {
+      return grapheme[..at]
+    }
   }
 
   grapheme
 }
 
-// Whether `c`, which isn't a letter or a digit, makes one word of what's on either side.
-fn joins_words(before: Char, c: Char, rest: Str) -> Bool {
-  after = rest.chars.first() else return false
-  starts_with_word(rest) and match c {
-    '_' | '\u{ad}' | '\u{2060}' => true  // The last two are invisible joiners.
-    ',' => before.is_digit() and after.is_digit()
+// Two tokens are the same word if they have the same key. That ignores case, how an accent is
+// encoded, how an apostrophe is typed, and invisible characters such as a soft hyphen.
+pub fn word_key(token: Str) -> Text {
+  if token.is_ascii() and not token.has('`') { return token.trim().lower_ascii() }
 
-    // "example.com" is a word, but "refund.Also" is two sentences that lack a space.
-    '.' => not (unicode.is_lower(before) and unicode.is_upper(after))
-    else => is_apostrophe(c)
+  var visible = ""
+  for c in token.chars {
+    if not unicode.is_default_ignorable(c) {
+      visible.push_char(if is_apostrophe(c) { '\'' } else { c })
+    }
   }
-}
 
-pub fn is_punctuation(c: Char) -> Bool {
-  unicode.category(c).label[0] == 'P' or is_apostrophe(c) or is_ellipsis(c)
-}
-
-// Chinese text often has the second, which Unicode calls a symbol.
-pub fn is_ellipsis(c: Char) -> Bool { c is '…' | '⋯' | '︙' }
-
-// These are all typed for an apostrophe. Unicode calls the two accents symbols, and ʼ a letter.
-pub fn is_apostrophe(c: Char) -> Bool { c is '\'' | '’' | '‘' | '‛' | 'ʼ' | '′' | '＇' | '´' | '`' }
-
-// Unicode calls most of these digits or letters, but people type them right against a word. A
-// keycap starts with a plain character, so only what follows that tells them apart.
-pub fn starts_with_bullet(text: Str) -> Bool {
-  first = text.chars.first() else return false
-  match first {
-    'ℹ' | '①'..='⓿' | '❶'..='➓' => true
-    '0'..='9' | '#' | '*' => keycap_ends.any(end => text[1..].starts_with(end))
-    else => false
-  }
-}
-
-const keycap_ends = ["\u{20e3}", "\u{fe0e}\u{20e3}", "\u{fe0f}\u{20e3}"]
-
-fn starts_with_word(text: Str) -> Bool {
-  text.chars.first() is some(first) and is_word_char(first) and not starts_with_bullet(text)
-}
-
-// It takes a dictionary to find the words of a script that has no spaces. So each of its characters
-// stands alone, and a word in a rule is matched as a phrase of them.
-fn is_word_char(c: Char) -> Bool {
-  unicode.category(c).label[0] is 'L' | 'M' | 'N'
-    and not is_apostrophe(c)
-    and not is_shared_in_japanese(c)
-    and unicode.script(c) is not (:han | :hiragana | :katakana | :thai | :lao | :khmer | :myanmar)
-}
-
-// Several Japanese scripts use these letters, so Unicode gives them to none.
-fn is_shared_in_japanese(c: Char) -> Bool {
-  c is 'ー' | 'ｰ' | 'ﾞ' | 'ﾟ' | '〆' | '〼' | '〱'..='〵'
+  // Folding can bring an apostrophe back, since "ŉ" becomes ʼ and an n.
+  unicode.name_key(visible).replace("\u{2bc}", "'")
 }

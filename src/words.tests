@@ -14,3 +14,10 @@ test "each character of a script without spaces stands alone" {
 }
 
 test "the pieces make up the text" (text: Text) { expect pieces(text).join("") == text }
+
+test "a word is the same however it's typed, but its accents count" {
+  expect word_key(each("DON'T", "Don’t", "don‘t", "donʼt", "do\u{ad}n't")) == "don't"
+  expect word_key(each("CAFÉ", "cafe\u{301}")) == word_key("café")
+  expect word_key(each("ŉ", "ʼN")) == "'n"
+  expect word_key("café") != word_key("cafe")
+}
