@@ -97,22 +97,6 @@ pub fn Tokens.within(text: Str, stretches: [Stretch]) -> Tokens {
   found
 }
 
-pub fn split(text: Str) -> List<List<Text>> { Document.new(text).sentences }
-
-// Returns the first mark that's dropped before any of a text's tokens, and the last that's dropped
-// after all of them. The text has to have a token.
-pub fn outer_punctuation(text: Str) -> (Char?, Char?) {
-  if not text.chars.any(characters.is_dropped_mark) { return (none, none) }
-
-  Tokens { sentences, offsets } = Tokens.new(text)
-  last = sentences.size - 1
-  whole = Span { sentence: last, start: 0, end: sentences[last].size }
-  (_, end) = bytes_of(whole, sentences[last], offsets[last])
-  leading = text[..offsets[0][0]].char_list().first_where(characters.is_dropped_mark)
-  trailing = text[end..].char_list().last_where(characters.is_dropped_mark)
-  (leading, trailing)
-}
-
 fn Tokens.push(edit self, token: Str, offset: Size, starts_sentence: Bool) {
   if starts_sentence {
     @sentences.push([])

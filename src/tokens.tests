@@ -1,6 +1,8 @@
 import unicode
 import ./words { word_key }
 
+fn split(text: Str) -> List<List<Text>> { Document(text).sentences }
+
 // Shows the tokens with a space between them, and " / " between sentences.
 fn shown(text: Str) -> Text { split(text).map(tokens => tokens.join(" ")).join(" / ") }
 

@@ -1,10 +1,12 @@
 // Reads phrases and synonym lists, and gives each a term. It also knows the names of sections.
 
 import scan { Scanner }
+import ./characters { is_dropped_mark }
 import ./outline
 import ./phrases { PhraseTable, Term }
+import ./spans { Span }
 import ./syntax
-import ./tokens
+import ./tokens { Document }
 import ./words { word_key }
 
 // The keys of a phrase's words.
@@ -91,40 +93,49 @@ fn Vocabulary.expect_list_name(self, edit input: Scanner) -> Text {
   name
 }
 
-// A phrase that could never match is refused, since its rule would be silently dead.
 fn Vocabulary.eat_phrase(self, edit input: Scanner) -> Phrase? {
   claim input.remaining() <= (old input).remaining()
 
   start = syntax.next_offset(edit input)
   quoted = try syntax.eat_quoted(edit input)
-  sentences = match @tokenizer {
-    :standard => tokens.split(quoted)
-    :custom(split) => split(quoted)
+  match @tokenizer {
+    :standard => {
+      document = Document(quoted)
+      phrase = phrase_of(input, start, document.sentences)
+      refuse_outer_punctuation(input, start, document)
+      phrase
+    }
+    :custom(split) => phrase_of(input, start, split(quoted))
   }
+}
 
+// A phrase that could never match is refused, since its rule would be silently dead.
+fn phrase_of(input: Scanner, start: Size, sentences: [List<Text>]) -> Phrase {
   match sentences.filter(sentence => not sentence.is_empty()) {
     [] => fail input.error_at(start, "this phrase has no words")
-    [words] => {
-      if @tokenizer is :standard { refuse_outer_punctuation(input, start, quoted) }
-      words.map(word => word_key(word))
-    }
+    [tokens] => tokens.map(token => word_key(token))
     else =>
       fail input.error_at(start, "a sentence ends inside this phrase, so it could never match")
   }
 }
 
 // Otherwise ".NET" would silently match "net", and "refund*" would pass for a wildcard.
-fn refuse_outer_punctuation(input: Scanner, start: Size, phrase: Str) {
-  (mark, side) = match tokens.outer_punctuation(phrase) {
-    (some(leading), _) => (leading, "start")
-    (_, some(trailing)) => (trailing, "end")
-    else => return
-  }
-
+fn refuse_outer_punctuation(input: Scanner, start: Size, phrase: Document) {
+  (mark, side) = outer_punctuation(phrase) else return
   fail input.error_at(
     start,
     "the `{mark}` at the {side} of this phrase would be ignored, since documents drop it",
   )
+}
+
+// Returns the outermost mark that's dropped from a phrase of one sentence, and which end it's at.
+fn outer_punctuation(phrase: Document) -> (Char, Str)? {
+  (start, end) = phrase.byte_range(Span { sentence: 0, start: 0, end: phrase.sentences[0].size })
+  if phrase.text[..start].char_list().first_where(is_dropped_mark) is some(mark) {
+    return (mark, "start")
+  }
+
+  (try phrase.text[end..].char_list().last_where(is_dropped_mark), "end")
 }
 
 // Reads what follows the keyword in `sections title, notes`.
