@@ -9,6 +9,7 @@
 pub module
 
 import scan
+import ./src/documents
 import ./src/hierarchy { CategoryId }
 import ./src/meaning { is_vetoed }
 import ./src/outline { Outline }
@@ -24,11 +25,10 @@ import ./src/scopes { Layout, Scope }
 import ./src/sectioned
 import ./src/sections { outline_of }
 import ./src/spans
-import ./src/tokens
 import ./src/unseen { finds_the_same, looks_in }
 import ./src/words { word_key }
 
-pub type Document = tokens.Document
+pub type Document = documents.Document
 pub type SectionedDocument = sectioned.SectionedDocument
 pub type Sections = sections.Sections
 pub type Span = spans.Span

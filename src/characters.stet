@@ -9,7 +9,7 @@ pub type Kind = token | dropped | sentence_end | line_break
 pub fn kind_of(piece: Str) -> Kind {
   first = piece.chars.first() else return :dropped
   kind = kind_of_char(first)
-  if kind != :dropped { return kind }
+  if kind != :dropped or piece.size == first.utf8_size() { return kind }
 
   // A dropped character can still begin a token, as the * of a keycap does.
   is_kept = piece[first.utf8_size()..].chars.any(c => kind_of_char(c) == :token)

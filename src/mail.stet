@@ -1,7 +1,7 @@
 // Finds the body, the quotations and the signatures of a plain-text message, by README.md's rules.
 
+import ./offsets { Stretch }
 import ./outline { body, quoted, signature }
-import ./tokens { Stretch }
 
 // Lines in a row that have the same section, and the same number of `>` signs at their start. Each
 // line is given without those signs, but with its line break.

@@ -1,32 +1,38 @@
 // A document in named sections, given as text.
 
+import ./documents { Document }
 import ./mail { Block }
+import ./offsets { Offsets, are_all_at, are_at, are_within, bytes_of }
 import ./outline
 import ./sections { Sections }
 import ./spans { Span }
-import ./tokens { Document, Tokens, are_at, are_within }
+import ./tokens
 
 // This isn't a Document, whose `sentences` could be passed to `tag`, which would silently take them
-// all for body. Each sentence has a position in `texts`, and the byte offsets of its tokens there.
+// all for body.
 pub type SectionedDocument {
   pub readonly sections: Sections,
   texts: List<Text>,
-  sources: List<Size>,
-  offsets: List<List<Size>>,
+  origins: List<Origin>,
 }
   // Each token is at its offset, in the text that it came from.
-  claim @sources.size == @sections.sentences.size
-    and @offsets.size == @sources.size
+  claim @origins.size == @sections.sentences.size
     and every number, sentence in @sections.sentences {
-      @sources[number] < @texts.size
-        and are_at(@texts[@sources[number]], sentence, @offsets[number])
+      origin = @origins[number]
+      origin.text_id < @texts.size and are_at(@texts[origin.text_id], sentence, origin.offsets)
     }
+
+// Where one sentence came from.
+type Origin { text_id: TextId, offsets: Offsets }
+
+// A position in `texts`. Several sections can share a text, as those of a mail's message do.
+type TextId = Size
 
 // Returns a document that has no sections yet.
 pub fn SectionedDocument.new() -> SectionedDocument {
   claim result.sections.sentences.is_empty()
 
-  SectionedDocument { sections: Sections.new(), texts: [], sources: [], offsets: [] }
+  SectionedDocument { sections: Sections.new(), texts: [], origins: [] }
 }
 
 // Returns a mail as its `subject`, and then the `body`, `quoted` and `signature` parts of its
@@ -46,12 +52,10 @@ pub fn SectionedDocument.mail(subject: Str, message: Str) -> SectionedDocument {
 
   var document = SectionedDocument.new()
   document.add(outline.subject, subject)
-  document.texts.push(message)
+  message_id = document.keep_text(message)
   blocks = mail.blocks_of(message)
   for block in blocks {
-    invariant document.texts.size == 2
-      and document.texts[0] == subject
-      and document.texts[1] == message
+    invariant message_id < document.texts.size and document.texts[message_id] == message
     invariant first.is_prefix_of(document.sections.sentences)
     invariant every number in 0..document.sections.sentences.size {
       if number < first.size {
@@ -62,16 +66,17 @@ pub fn SectionedDocument.mail(subject: Str, message: Str) -> SectionedDocument {
       }
     }
 
-    document.add_tokens(block.section, Tokens.within(message, block.lines))
+    (sentences, offsets) = tokens.split_within(message, block.lines)
+    document.add_sentences(block.section, message_id, sentences, offsets)
   }
 
   document
 }
 
 spec fn SectionedDocument.is_from(self, sentence: Size, block: Block) -> Bool {
-  sentence < @offsets.size
+  sentence < @origins.size
     and @section_of(sentence) == block.section
-    and are_within(block.lines, @sections.sentences[sentence], @offsets[sentence])
+    and are_within(block.lines, @sections.sentences[sentence], @origins[sentence].offsets)
 }
 
 // Adds a section at the end, split as a Document is. Any name will do, and may repeat.
@@ -88,17 +93,34 @@ pub fn SectionedDocument.add(edit self, name: Str, text: Str) {
     }
   }
 
-  @texts.push(text)
-  @add_tokens(name, Tokens.new(text))
+  text_id = @keep_text(text)
+  (sentences, offsets) = tokens.split(text)
+  @add_sentences(name, text_id, sentences, offsets)
 }
 
-// Adds a section whose tokens are in the latest text.
-fn SectionedDocument.add_tokens(edit self, name: Str, take found: Tokens) {
-  proved require @texts.last() is some(text) and found.are_in(text)
+fn SectionedDocument.keep_text(edit self, text: Str) -> TextId {
+  @texts.push(text)
+  @texts.size - 1
+}
 
-  @sources.grow_by(found.sentences.size, @texts.size - 1)
-  @offsets.append(take found.offsets)
-  @sections.add(name, take found.sentences)
+fn SectionedDocument.add_sentences(
+  edit self,
+  name: Str,
+  text_id: TextId,
+  take sentences: List<List<Text>>,
+  take offsets: List<Offsets>,
+) {
+  proved require text_id < @texts.size and are_all_at(@texts[text_id], sentences, offsets)
+
+  @origins.reserve(offsets.size)
+  for at, own in take offsets {
+    invariant @origins
+      == old @origins + (old offsets)[..at].map(done => Origin { text_id, offsets: done })
+
+    @origins.push(Origin { text_id, offsets: own })
+  }
+
+  @sections.add(name, sentences)
 }
 
 // Returns the name of the section that a sentence is in.
@@ -106,7 +128,7 @@ pub fn SectionedDocument.section_of(self, sentence: Size) -> Str { @sections.sec
 
 // Returns the text that a sentence came from, as the caller gave it. For a mail, that's the subject
 // or the whole message.
-pub fn SectionedDocument.text_of(self, sentence: Size) -> Str { @texts[@sources[sentence]] }
+pub fn SectionedDocument.text_of(self, sentence: Size) -> Str { @texts[@origins[sentence].text_id] }
 
 // Returns where a span of this document starts and ends in `text_of(span.sentence)`, in bytes.
 pub fn SectionedDocument.byte_range(self, span: Span) -> (Size, Size) {
@@ -119,7 +141,7 @@ pub fn SectionedDocument.byte_range(self, span: Span) -> (Size, Size) {
   spec last = @sections.sentences[span.sentence][span.end - 1]
   claim appears_at(text, first, result.0) and appears_at(text, last, result.1 - last.size)
 
-  tokens.bytes_of(span, @sections.sentences[span.sentence], @offsets[span.sentence])
+  bytes_of(span, @sections.sentences[span.sentence], @origins[span.sentence].offsets)
 }
 
 // Returns a span of this document as it was written, with whatever is between its tokens.

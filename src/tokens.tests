@@ -1,15 +1,17 @@
 import unicode
 import ./words { word_key }
 
-fn split(text: Str) -> List<List<Text>> { Document(text).sentences }
+fn sentences_of(text: Str) -> List<List<Text>> { split(text).0 }
 
 // Shows the tokens with a space between them, and " / " between sentences.
-fn shown(text: Str) -> Text { split(text).map(tokens => tokens.join(" ")).join(" / ") }
+fn shown(text: Str) -> Text {
+  sentences_of(text).map(tokens => tokens.join(" ")).join(" / ")
+}
 
 test "words and symbols are kept, and punctuation is dropped" {
   expect shown("I don't want the e-mail (ever), OK") == "I don't want the e mail ever OK"
   expect shown("$3.50 at example.com, for C# 👍") == "$ 3.50 at example.com for C # 👍"
-  expect Document(each("", " \n", "?!.")).sentences.is_empty()
+  expect sentences_of(each("", " \n", "?!.")).is_empty()
 }
 
 test "a sentence ends at its mark, whatever comes next" {
@@ -33,14 +35,14 @@ fn chars_with(property: Str) -> List<Char> {
 test "the marks that end a sentence are Unicode's, and the ellipses" {
   ends = chars_with("Sentence_Terminal") + ['…', '⋯', '︙']
   marks = chars_with("P") + chars_with("S")
-  wrong = marks.filter(mark => (split("no{mark} refund").size == 2) != ends.has(mark))
+  wrong = marks.filter(mark => (sentences_of("no{mark} refund").size == 2) != ends.has(mark))
   expect wrong == []
 }
 
 test "no punctuation, space or control character hides a word or a period that it's beside" {
   marks = ["P", "Z", "Cc", "Cf"].flat_map(category => chars_with(category))
   wrong = marks.filter(mark => {
-    keys = split("{mark}not{mark}.{mark}So{mark}").map(tokens => tokens.map(word_key))
+    keys = sentences_of("{mark}not{mark}.{mark}So{mark}").map(tokens => tokens.map(word_key))
     keys != [["not"], ["so"]]
   })
 
@@ -55,7 +57,7 @@ test "each letter of a script without spaces is a token" {
     .flat_map(script => chars_with("scx={script}"))
     .filter(c => unicode.is_letter(c) and not latin.has(c))
 
-  expect letters.filter(letter => split("{letter}2") != [["{letter}", "2"]]) == []
+  expect letters.filter(letter => sentences_of("{letter}2") != [["{letter}", "2"]]) == []
 }
 
 test "a blank line ends a sentence, and a wrapped line doesn't" {
@@ -63,27 +65,11 @@ test "a blank line ends a sentence, and a wrapped line doesn't" {
   expect shown(each("money\n\nback", "money\r\n \r\nback", "money\n---\nback")) == "money / back"
 }
 
-test "a span is quoted as it was written" {
-  document = Document("Héllo. My Money,  back!")
-  span = Span { sentence: 1, start: 1, end: 3 }
-  expect document.quote(span) == "Money,  back" and document.byte_range(span) == (11, 23)
-}
-
-test "each token is where the document says it is" (text: Text) {
-  document = Document(text)
-  for sentence, tokens in document.sentences {
-    expect not tokens.is_empty()
-    for start, token in tokens {
-      expect document.quote(Span { sentence, start, end: start + 1 }) == token
-    }
-  }
-}
-
 // Unicode joins a few signs, such as these, to whatever character comes next.
 test "no sign hides the end of a sentence or a word" {
   sign = each("\u{600}", "\u{6dd}", "\u{d4e}")
-  expect split("no{sign}{each(". ", "!", "。")}refund").last() == ["refund"]
-  expect split("no{sign} refund")[0].last() == "refund"
+  expect sentences_of("no{sign}{each(". ", "!", "。")}refund").last() == ["refund"]
+  expect sentences_of("no{sign} refund")[0].last() == "refund"
 }
 
 // The exceptions are the dotless i, whose capital is a plain I, and ℹ, which is a bullet.
@@ -93,7 +79,7 @@ test "each letter is the same word in either case, and however its accent is enc
 
     word = "a{letter}b"
     for typed in [unicode.upper(word), unicode.lower(word), unicode.nfd(word)] {
-      expect split(typed) == [[typed]] and word_key(typed) == word_key(word)
+      expect sentences_of(typed) == [[typed]] and word_key(typed) == word_key(word)
     }
   }
 }

@@ -2,11 +2,11 @@
 
 import scan { Scanner }
 import ./characters { is_dropped_mark }
+import ./documents { Document }
 import ./outline
 import ./phrases { PhraseTable, Term }
 import ./spans { Span }
 import ./syntax
-import ./tokens { Document }
 import ./words { word_key }
 
 // The keys of a phrase's words.
