@@ -1,8 +1,12 @@
 // Tiny documents for tests. Each letter is a word and a term, and a period ends a sentence.
 
+import ./outline { Outline }
 import ./phrases { FoundPhrase, Term }
 import ./places { Places }
+import ./scopes { Layout }
 import /tests/helpers { token_at }
+
+pub fn all_body() -> Layout { Layout.new(Outline.new(), skipped: Set()) }
 
 pub fn terms(letters: Str) -> List<Term> { letters.bytes.map(letter => Term { number: letter }) }
 
@@ -18,5 +22,5 @@ pub fn places_in(text: Str) -> Places {
     }
   }
 
-  Places.new(phrases)
+  Places.new(phrases, all_body())
 }

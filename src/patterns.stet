@@ -1,7 +1,8 @@
 // What a rule looks for, and how it's checked against one document.
 
+import ./finders { Finder }
 import ./phrases { Term }
-import ./places { Gathered, Places }
+import ./places { Places }
 import ./scopes { Scope }
 import ./spans { Reach, Span }
 
@@ -204,7 +205,7 @@ fn Clause.check(self, places: Places, cap: Cap?) -> Outcome? {
   var standing = Outcome { is_negated: false, matches: [] }
   var negated = Outcome { is_negated: true, matches: [] }
   anchors = @anchors(places)
-  gathered = @gather_neighbors(places, anchors.size)
+  finder = @finder(places, anchors.size)
   for at, anchor in anchors {
     invariant not standing.is_negated and negated.is_negated
     invariant standing.lists(@those_that_fit(places, anchors[..at], is_negated: false), cap)
@@ -219,7 +220,7 @@ fn Clause.check(self, places: Places, cap: Cap?) -> Outcome? {
 
     if not places.layout.is_in(@scope, anchor.sentence) { continue }
 
-    found = @match_at(places, anchor, gathered) else continue
+    found = @match_at(finder, anchor) else continue
     if found.negated_by is none { standing.add(found, cap) } else { negated.add(found, cap) }
   }
 
@@ -286,17 +287,18 @@ fn Clause.anchors(self, places: Places) -> List<Span> {
   places.spans_of(@terms)
 }
 
-fn Clause.gather_neighbors(self, places: Places, anchor_count: Size) -> Gathered {
-  claim result.is_from(places)
+// Returns a Finder that's ready to look for the neighbors of this many anchors.
+fn Clause.finder(self, places: Places, anchor_count: Size) -> Finder {
+  claim identical(result.places, places)
 
-  var gathered = Gathered.new()
-  for need in @needs { gathered.prepare(places, need.terms, anchor_count) }
-  for negator in @negators { gathered.prepare(places, negator.terms, anchor_count) }
-  gathered
+  var finder = Finder.new(places)
+  for need in @needs { finder.prepare(need.terms, anchor_count) }
+  for negator in @negators { finder.prepare(negator.terms, anchor_count) }
+  finder
 }
 
-fn Clause.match_at(self, places: Places, anchor: Span, gathered: Gathered) -> Match? {
-  proved require gathered.is_from(places)
+fn Clause.match_at(self, finder: Finder, anchor: Span) -> Match? {
+  spec places = finder.places
   claim (result is not none) == every need in @needs { need.is_near(places, anchor) }
   claim if result is some(found) {
     found.span == anchor
@@ -306,9 +308,9 @@ fn Clause.match_at(self, places: Places, anchor: Span, gathered: Gathered) -> Ma
   }
 
   var nearby = List<Span>()
-  for need in @needs { nearby.push(try need.nearest(places, anchor, gathered)) }
+  for need in @needs { nearby.push(try need.nearest(finder, anchor)) }
   for negator in @negators {
-    if negator.nearest(places, anchor, gathered) is some(span) {
+    if negator.nearest(finder, anchor) is some(span) {
       return Match { span: anchor, nearby, negated_by: span }
     }
   }
@@ -316,12 +318,12 @@ fn Clause.match_at(self, places: Places, anchor: Span, gathered: Gathered) -> Ma
   Match { span: anchor, nearby, negated_by: none }
 }
 
-fn Neighbor.nearest(self, places: Places, anchor: Span, gathered: Gathered) -> Span? {
-  proved require gathered.is_from(places)
+fn Neighbor.nearest(self, finder: Finder, anchor: Span) -> Span? {
+  spec places = finder.places
   claim (result is not none) == @is_near(places, anchor)
   claim if result is some(span) { @is_nearest_at(places, anchor, span) }
 
-  places.nearest(@terms, anchor, @reach, gathered)
+  finder.nearest(@terms, anchor, @reach)
 }
 
 // Returns lists of terms, such that a document needs a term from each list to match, or even to be

@@ -1,3 +1,4 @@
+import ./letters { all_body }
 import ./spans { Side }
 import /tests/helpers { span_at }
 
@@ -8,8 +9,8 @@ const anchor = span_at(5, 7, sentence: 1)
 fn by_anchor(start: Size, end: Size) -> Span { span_at(start, end, sentence: anchor.sentence) }
 
 fn nearest(spans: [Span], distance: Int, side: Side = :either) -> Span? {
-  places = Places.new(spans.map(span => FoundPhrase { terms: [term], spans: [span] }))
-  places.nearest([term], anchor, Reach { distance, side }, Gathered.new())
+  places = Places.new(spans.map(span => FoundPhrase { terms: [term], spans: [span] }), all_body())
+  places.nearest([term], anchor, Reach { distance, side })
 }
 
 test "distance is counted between the nearer ends, and neighbors are 1 apart" {
