@@ -10,15 +10,14 @@ pub module
 
 import scan
 import ./src/documents
-import ./src/hierarchy { CategoryId }
-import ./src/meaning { is_vetoed }
 import ./src/outline { Outline }
 import ./src/patterns
 import ./src/phrases { Term }
 import ./src/places { Places }
 import ./src/report
 import ./src/report_spec {
-  are_in_order, assigns, has_right_near_misses, has_right_tags, meets_minimums,
+  are_in_order, has_right_near_misses, has_right_tags, keeps_rivals_apart, meets_minimums,
+  obeys_vetoes,
 }
 import ./src/rulebook { Rulebook }
 import ./src/scopes { Layout, Scope }
@@ -78,66 +77,36 @@ pub fn Tagger.categories(self) -> List<Text> {
 // Tags a document, given the tokens of each of its sentences. Their case doesn't matter, and
 // they're all in the section `body`.
 pub fn Tagger.tag(self, sentences: [List<Text>]) -> Report {
-  spec book = @book
-  spec places = @places_in(sentences, Outline.new())
-
-  // A category is assigned exactly when a rule counts for it, it isn't too light, its parent is
-  // assigned, and no assigned rival outranks it. Each tag has its true weight, and the true matches
-  // of each rule that counts: the first that the cap allows, and the count of them all.
-  claim has_right_tags(book, places, result)
-
-  // No category is ever assigned with less weight than its minimum.
-  claim meets_minimums(book, result)
-
-  // A vetoed category is never assigned, and nor is anything below it.
-  claim every id: CategoryId {
-    if is_vetoed(book, places, id) { not assigns(book, result, id) }
-  }
-
-  // Two exclusive categories are never both assigned.
-  claim every a: CategoryId {
-    every b: CategoryId {
-      if book.contests.are_rivals(a, b) {
-        not (assigns(book, result, a) and assigns(book, result, b))
-      }
-    }
-  }
-
-  // Each other category that has a rule which counts, is blocked or is negated is a near miss, with
-  // the true reason and evidence.
-  claim has_right_near_misses(book, places, result)
-
-  // Both lists are in the order that their categories were declared, with none twice.
-  claim are_in_order(book, result.tags.map(tag => tag.category))
-  claim are_in_order(book, result.near_misses.map(miss => miss.category))
+  claim is_as_promised(@book, @places_in(sentences, Outline.new()), result)
 
   report.build(@book, @places_in(sentences, Outline.new()))
 }
 
-// Tags a document that's in sections. The claims are the same as those of `tag`.
+// Tags a document that's in sections.
 pub fn Tagger.tag_sections(self, document: Sections) -> Report {
-  spec book = @book
-  spec places = @places_in(document.sentences, outline_of(document))
-
-  claim has_right_tags(book, places, result)
-  claim meets_minimums(book, result)
-  claim every id: CategoryId {
-    if is_vetoed(book, places, id) { not assigns(book, result, id) }
-  }
-
-  claim every a: CategoryId {
-    every b: CategoryId {
-      if book.contests.are_rivals(a, b) {
-        not (assigns(book, result, a) and assigns(book, result, b))
-      }
-    }
-  }
-
-  claim has_right_near_misses(book, places, result)
-  claim are_in_order(book, result.tags.map(tag => tag.category))
-  claim are_in_order(book, result.near_misses.map(miss => miss.category))
+  claim is_as_promised(@book, @places_in(document.sentences, outline_of(document)), result)
 
   report.build(@book, @places_in(document.sentences, outline_of(document)))
+}
+
+// What's promised of every report.
+internal spec fn is_as_promised(book: Rulebook, places: Places, answer: Report) -> Bool {
+  // A category is assigned exactly when a rule counts for it, it isn't too light, its parent is
+  // assigned, and no assigned rival outranks it. Each tag has its true weight, and the true matches
+  // of each rule that counts: the first that the cap allows, and the count of them all.
+  has_right_tags(book, places, answer)
+    // No category is ever assigned with less weight than its minimum.
+    and meets_minimums(book, answer)
+    // A vetoed category is never assigned, and nor is anything below it.
+    and obeys_vetoes(book, places, answer)
+    // Two exclusive categories are never both assigned.
+    and keeps_rivals_apart(book, answer)
+    // Each other category that has a rule which counts, is blocked or is negated is a near miss,
+    // with the true reason and evidence.
+    and has_right_near_misses(book, places, answer)
+    // Both lists are in the order that their categories were declared, with none twice.
+    and are_in_order(book, answer.tags.map(tag => tag.category))
+    and are_in_order(book, answer.near_misses.map(miss => miss.category))
 }
 
 // Words in a section where a rule doesn't look never change what that rule finds.

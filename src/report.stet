@@ -17,6 +17,7 @@ import ./report_spec {
 }
 import ./rulebook { Rulebook }
 import ./tally { Tally }
+import ../tagrules { is_as_promised }
 
 // Both lists are in the order that their categories were declared. No category is in both.
 pub data Report { tags: List<Tag>, near_misses: List<NearMiss> }
@@ -65,22 +66,7 @@ pub fn Report.has(self, category: Str) -> Bool { @tags.any(tag => tag.category =
 type Fates = Map<CategoryId, Fate>
 
 pub fn build(book: Rulebook, places: Places) -> Report {
-  claim has_right_tags(book, places, result)
-  claim meets_minimums(book, result)
-  claim has_right_near_misses(book, places, result)
-  claim are_in_order(book, result.tags.map(tag => tag.category))
-  claim are_in_order(book, result.near_misses.map(miss => miss.category))
-  claim every id: CategoryId {
-    if is_vetoed(book, places, id) { not assigns(book, result, id) }
-  }
-
-  claim every a: CategoryId {
-    every b: CategoryId {
-      if book.contests.are_rivals(a, b) {
-        not (assigns(book, result, a) and assigns(book, result, b))
-      }
-    }
-  }
+  claim is_as_promised(book, places, result)
 
   tally = Tally.new(book, places)
   fates = settle(book, places, tally)

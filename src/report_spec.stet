@@ -3,8 +3,8 @@
 
 import ./hierarchy { CategoryId }
 import ./meaning {
-  Role, has_support, is_named, is_too_light, is_veto_against, minimum_of, outranks, rules_with,
-  weight_of,
+  Role, has_support, is_named, is_too_light, is_veto_against, is_vetoed, minimum_of, outranks,
+  rules_with, weight_of,
 }
 import ./places { Places }
 import ./report { Evidence, NearMiss, Report, Tag }
@@ -54,6 +54,22 @@ pub spec fn meets_minimums(book: Rulebook, report: Report) -> Bool {
     every category in book.contests.hierarchy.categories {
       if category.path == tag.category and category.minimum is some(minimum) {
         tag.weight >= minimum
+      }
+    }
+  }
+}
+
+pub spec fn obeys_vetoes(book: Rulebook, places: Places, report: Report) -> Bool {
+  every id: CategoryId {
+    if is_vetoed(book, places, id) { not assigns(book, report, id) }
+  }
+}
+
+pub spec fn keeps_rivals_apart(book: Rulebook, report: Report) -> Bool {
+  every a: CategoryId {
+    every b: CategoryId {
+      if book.contests.are_rivals(a, b) {
+        not (assigns(book, report, a) and assigns(book, report, b))
       }
     }
   }
