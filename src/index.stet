@@ -18,10 +18,12 @@ pub type Index { pub readonly patterns: List<Pattern>, filed_under: Map<Term, Li
 // The outcome of the pattern that has this position in the index.
 pub data Finding { number: Size, outcome: Outcome }
 
+spec fn is_under(filed_under: Map<Term, List<Size>>, term: Term, number: Size) -> Bool {
+  filed_under.get(term) is some(numbers) and numbers.has(number)
+}
+
 spec fn is_filed(filed_under: Map<Term, List<Size>>, terms: [Term], number: Size) -> Bool {
-  every term in terms {
-    filed_under.get(term) is some(numbers) and numbers.has(number)
-  }
+  every term in terms { is_under(filed_under, term, number) }
 }
 
 pub fn Index.new(patterns: [Pattern]) -> Index {
@@ -42,10 +44,6 @@ pub fn Index.new(patterns: [Pattern]) -> Index {
   }
 
   Index { patterns, filed_under }
-}
-
-spec fn is_under(filed_under: Map<Term, List<Size>>, term: Term, number: Size) -> Bool {
-  filed_under.get(term) is some(numbers) and numbers.has(number)
 }
 
 fn file(edit filed_under: Map<Term, List<Size>>, terms: [Term], number: Size) {
@@ -93,9 +91,7 @@ fn rarest_requirement(pattern: Pattern, mentions: Map<Term, Int>) -> List<Term> 
 pub fn Index.candidates(self, places: Places) -> List<Size> {
   claim every number in result { number < @patterns.size }
   claim every number, pattern in @patterns { result.has(number) == pattern.could_match(places) }
-  claim every j in 0..result.size {
-    every i in 0..j { result[i] < result[j] }
-  }
+  claim result.strictly_sorted((a, b) => a < b)
 
   found = places.terms()
   numbers = @filed_under_any(found)
@@ -118,9 +114,7 @@ fn Index.filed_under_any(self, terms: [Term]) -> List<Size> {
     }
   }
 
-  claim every j in 0..result.size {
-    every i in 0..j { result[i] < result[j] }
-  }
+  claim result.strictly_sorted((a, b) => a < b)
 
   var numbers = List<Size>()
   for term in terms {
@@ -140,9 +134,7 @@ pub spec fn Index.has_findings(self, places: Places, cap: Cap?, findings: [Findi
         any finding in findings { finding.number == number }
       }
     })
-    and every j in 0..findings.size {
-      every i in 0..j { findings[i].number < findings[j].number }
-    }
+    and findings.strictly_sorted((a, b) => a.number < b.number)
 }
 
 pub spec fn Index.has_finding(self, places: Places, cap: Cap?, finding: Finding) -> Bool {
@@ -161,7 +153,6 @@ pub fn Index.check(self, places: Places, cap: Cap?) -> List<Finding> {
     if pattern.check(places, cap) is some(outcome) { result.has(Finding { number, outcome }) }
   }
 
-  claim every i in 1..result.size { result[i - 1].number < result[i].number }
   claim @has_findings(places, cap, result)
 
   candidates = @candidates(places)

@@ -101,7 +101,7 @@ fn settle(book: Rulebook, places: Places, tally: Tally) -> Fates {
 fn mentioned(book: Rulebook, places: Places, tally: Tally) -> List<CategoryId> {
   proved require tally.is_right(book, places)
   claim every id: CategoryId { result.has(id) == comes_near(book, places, id) }
-  claim is_rising(result)
+  claim result.strictly_sorted((a, b) => a < b)
 
   prove every id: CategoryId { tally.counted.has(id) == has_support(book, places, id) }
   prove every id: CategoryId {

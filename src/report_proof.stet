@@ -38,12 +38,6 @@ spec fn tells_fate(book: Rulebook, reason: Reason, fate: Fate?) -> Bool {
   }
 }
 
-spec fn is_rising(ids: [CategoryId]) -> Bool {
-  every j, later in ids {
-    every i in 0..j { ids[i] < later }
-  }
-}
-
 proof fn tags_are_right(
   book: Rulebook,
   places: Places,
@@ -51,7 +45,7 @@ proof fn tags_are_right(
   assigned: [CategoryId],
   report: Report,
 ) {
-  require are_right_fates(book, places, fates), is_rising(assigned)
+  require are_right_fates(book, places, fates), assigned.strictly_sorted((a, b) => a < b)
   require every id: CategoryId { assigned.has(id) == (fates.get(id) == :assigned) }
   require report.tags.size == assigned.size
   require every at, id in assigned { is_true_tag(book, places, report.tags[at], id) }
@@ -77,7 +71,7 @@ proof fn near_misses_are_right(
   missed: [CategoryId],
   report: Report,
 ) {
-  require are_right_fates(book, places, fates), is_rising(missed)
+  require are_right_fates(book, places, fates), missed.strictly_sorted((a, b) => a < b)
   require every id: CategoryId { assigns(book, report, id) == (fates.get(id) == :assigned) }
   require every id: CategoryId {
     missed.has(id) == (comes_near(book, places, id) and fates.get(id) != :assigned)
