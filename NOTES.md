@@ -16,9 +16,9 @@
 
 ## Other rules
 - Of two nearby words that are equally near, the one before the match is reported, and then the shorter phrase. If several `unless` parts apply, the first one that's written is reported.
-- A rule's negated matches are left out if the same part of it has another match that stands. A negated rule is only reported if its category has no other evidence, and a negated veto never is.
+- A negated rule is only reported if its category has no other evidence, and a negated veto never is.
 - A vetoed near miss is reported for the category whose own rule matched, with the nearest category's vetoes first.
-- Tags and near misses are in the order that their categories were declared, and evidence in the order of the rules. A rule's matches are listed for each part of its `and` in turn, so a place that meets two parts is there twice, and counts twice.
+- A place that meets two parts of a rule's `and` is listed twice, and counts twice.
 - A phrase is refused if it has no words or a sentence ends inside it, and those errors come before one about punctuation at its ends. That one shows the outermost mark, at the start if both ends have one, and looks past invisible characters as well as spaces. A phrase can't contain a double quote or a line break. A line of a rule file ends at LF, CR LF or CR.
 - A weight is from 1 to 4,294,967,295, a distance is at least 1, and a priority may be negative.
 - A parent stays even if its only evidence is from a child that lost a contest, and that evidence adds to its weight. A ticket that isn't tagged billing/refund can still be about billing.
@@ -30,11 +30,7 @@
 - A line of a mail ends at LF, CR LF or CR, as in a rule file. A form feed or U+2028 doesn't start a line, since a mail program puts no `>` after one when it quotes the text.
 - After `-----Original Message-----`, the `>` signs that start a line still aren't tokens, and a change in their number still ends a sentence. The words of that line are tokens of `quoted`.
 - In a mail's subject, and in any text that isn't a mail's message, `>` is a token like any other symbol.
-- `Document` keeps `#`, `%`, `&` and `@` as tokens, and treats a line with only punctuation as blank.
+- A line of a document that has only dropped punctuation is blank.
 - A keycap is a digit, `#` or `*` and then U+20E3, with U+FE0F, U+FE0E or nothing between. Those three forms are one word, but neither 1️⃣ nor ① is the word "1".
-- A period with no space after it is part of the word, unless it's between a small letter and a capital, as in "refund.Also". So "node.js" doesn't match "Node.JS", and "NO.Please" is one word, as two Korean words around a period are. A hyphen splits a word in two, in rules and documents alike.
 - One underscore, soft hyphen or word joiner between two letters or digits is part of the word. Any other underscore is punctuation, so "_not_" is "not". A zero-width space or a direction mark splits a word.
 - `'`, `’`, `‘`, `‛`, `ʼ`, `′` and `＇` are the same apostrophe. So are `´` and a backtick inside a word, but anywhere else those two are symbols.
-- There are just three ellipses. The two dots ‥ and the Mongolian ᠁ are dropped without ending a sentence, and ⋮ is a symbol.
-- Full-width letters and signs aren't the same as ASCII ones. "ＰＣ" isn't "PC", "５０％" loses its ％ and so is refused as a phrase, and "３．５０" is two sentences.
-- `Document` isn't told the language, so Greek's `;`, Tibetan's `།` and a Thai space don't end a sentence.

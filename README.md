@@ -64,9 +64,31 @@ In a pattern, A and B are each a `"quoted phrase"`, a list's name, or a choice s
 | `A within 3 of B in subject`, `A in (subject or body)` | Only in those sections. The `in` comes last, and an unknown name is refused. With no `in`, it looks in every section that isn't skipped. |
 | `PATTERN and PATTERN` | If each matches somewhere in the document, in any sentence. Each part has its own `in`, or none. |
 
-Words match whatever their case, and whether or not an apostrophe is curly. Accents count, and nothing is stemmed, so put "refunds" in a list beside "refund". Case does matter in two places: a period between a small letter and a capital ends a sentence, as in "Node.JS", and the Turkish İ and ı aren't paired with i and I.
+A shorter synonym can escape a negation. `("refund" or "full refund") unless within 1 after "no"` matches "no full refund", since "refund" is two words from "no".
 
-A phrase is refused if it begins or ends with punctuation that documents drop, as ".NET", "Inc." and "refund*" do, since it would match without it. There are no wildcards. "C#", "C++", "5%" and "@acme" are fine, and so is punctuation between words, so "e-mail" also matches "e mail". With `parse_with`, that's all up to your tokenizer.
+Only a straight quote ends a phrase, so beware of an editor that curls them. `"refund”, “money back"` is accepted as the one phrase "refund money back", and matches neither "refund" nor "money back".
+
+## How text is split
+Documents and the phrases in rules are split in the same way, into sentences of tokens. If this way doesn't suit your text, give `Tagger.parse_with` your own tokenizer, and tag the tokens that it makes.
+
+**Words and symbols are tokens, and punctuation is dropped,** apart from `#`, `%`, `&` and `@`. So "e-mail" also matches "e mail". In Chinese, Japanese, Thai, Lao, Khmer and Burmese, which have no spaces, each character is a token. So is a bullet such as ✔️, 1️⃣, ℹ️, ① or ❶, even with no space beside it.
+
+**A sentence ends** at any mark that Unicode lists as ending one, such as a period or a question mark, at an ellipsis (…, ⋯ or ︙), or at a blank line. It doesn't end at a single line break. A period inside a word is part of it, as in "example.com" and "3.50", unless it's between a small letter and a capital, as in "refund.Also".
+
+**Words match whatever their case,** and whether or not an apostrophe is curly. Accents count, nothing is stemmed and there are no wildcards, so put "refunds" in a list beside "refund".
+
+**A phrase is refused if it begins or ends with punctuation that's dropped,** as ".NET", "Inc." and "refund*" do, since it would match without it. "C#", "C++", "5%" and "@acme" are fine. `parse_with` leaves that to your tokenizer.
+
+This way of splitting has limits:
+- **Phrases and negation cross a comma, and the lines of a form.** "I want a refund, policy number 123" has the phrase "refund policy", and "no" negates "No, cancel my account".
+- **A sentence can end early,** and so cut off a negation. One ends at an abbreviation such as "Mr.", at the `?` in a link, at the period of ".NET" or "$.50", and at CR CR LF, which is a blank line. "Node.JS" is two sentences, so "node.js" doesn't match it.
+- **A sentence can run on.** ❗, ❓, ⋮ and a line of `=` signs are symbols, and don't end one. The two dots ‥ and the Mongolian ellipsis ᠁ are just dropped.
+- **A missing space can hide a word and the end of a sentence.** "123.Please" and "NO.Please" are each one word, as "scan1.PDF" is. So are two words around a period in a script that has no capitals, such as Korean.
+- **A word with something attached is another word,** such as "site's", "l'annulation", "iPhone이", "refund¹", "500,502", a stretched Arabic word, or 👎 with a skin tone.
+- **A few marks split a word.** Armenian's question mark does, and so does a soft hyphen or a word joiner beside an apostrophe.
+- **The language isn't known.** Greek's `;`, Tibetan's `།` and a Thai space don't end a sentence. The Turkish İ and ı aren't paired with i and I, so "İADE" isn't "iade".
+- **Full-width letters and signs aren't the same as ASCII ones.** "ＰＣ" isn't "PC", "５０％" loses its ％ and so is refused as a phrase, and "３．５０" is two sentences.
+- **The flags of England, Scotland and Wales are all the same word** as 🏴.
 
 ## Sections
 A document can be given as named sections, in order. Any name will do, and may repeat, and its case counts. Sentences are numbered through the whole document, and none runs from one section into the next. Words where a rule doesn't look make no match, veto or near miss, and take no place in its count or under the cap.
@@ -123,7 +145,7 @@ The `>` signs that start a line aren't tokens, so a phrase can wrap in a quotati
 - **A no-break space defeats a marker,** and text that came from HTML often has them. A `--` with one beside it starts no signature, and a `>` after one, or after a byte order mark, starts no quotation. Those lines are `body`, so they count in spite of `skip`.
 - **A signature with no dashes is `body`,** as are "Sent from my phone" and a legal footer. A `--` that's only meant as a divider makes a signature of what follows, and a P.S. is part of the signature above it.
 - **Wrapping can mislead.** If "On Monday, … wrote:" takes two lines, the first is `body`. So is the end of a quoted line that was wrapped without a `>`.
-- **New words can be taken for a quotation:** a reply below `-----Original Message-----`, or a pasted command that starts with `>`.
+- **New words can be taken for a quotation:** a reply below `-----Original Message-----`, or a pasted command that starts with `>`. A line that a mailbox file has escaped as `>From` counts as quoted too.
 - **A reply's subject still counts.** "Re: Refund" matches `"refund" in subject`, even on a thank-you.
 
 ## How categories are chosen
@@ -171,16 +193,6 @@ exclusive outage, question
 A piece of `Evidence` has a rule's `category`, its `line` in the rule file, its `matches`, and their `count()`. A `Match` has a `span`, the `nearby` spans that met its `within`s, and the span that it was `negated_by`, if any. A `Span` is the tokens `start..end` of one `sentence`, all counted from 0.
 
 **Matches are capped at 100.** A piece of evidence lists the first 100 matches of each part of its rule's `and`, in tags, near misses and vetoes alike. Its `count()` is how many it would list with no cap, and `left_out` is how many of those are missing. The cap changes nothing else in a report. To highlight every hit, use `Tagger.parse(rules).with_cap(none)`.
-
-`Document` keeps words and symbols, and drops punctuation. It ends a sentence at an ellipsis (…, ⋯ or ︙), at any mark that Unicode lists as ending one, such as a period or a question mark, or at a blank line, but not at a single line break. It doesn't know abbreviations, so "Mr." ends a sentence, but "example.com" and "3.50" are one word each. So is "123.Please", where a space is missing. In Chinese, Japanese, Thai, Lao, Khmer and Burmese, which have no spaces, each character is a token. So is a bullet such as ✔️, 1️⃣, ℹ️, ① or ❶, even with no space beside it. If that doesn't suit your text, use `parse_with` and pass your own tokens.
-
-## Where a tag may surprise you
-- **Phrases and negation cross a comma, and the lines of a form.** "I want a refund, policy number 123" has the phrase "refund policy", and "no" negates "No, cancel my account".
-- **A shorter synonym can escape a negation.** `("refund" or "full refund") unless within 1 after "no"` matches "no full refund", since "refund" is two words from "no".
-- **A sentence can end early,** and so cut off a negation: at the `?` in a link, at the period of ".NET" or "$.50", or at CR CR LF, which is a blank line. But ❗, ❓ and a line of `=` signs don't end one.
-- **A word with something attached is another word,** such as "site's", "l'annulation", "iPhone이", "refund¹", "500,502", a stretched Arabic word, or 👎 with a skin tone.
-- **A few marks split a word:** Armenian's question mark, and a soft hyphen or a word joiner beside an apostrophe.
-- **The flags of England, Scotland and Wales are all the same word** as 🏴.
 
 ## What a document can cost
 With 50,000 rules, parsing takes about 0.3 s, and a ticket of 100 words about 20 µs. A sentence of a million words takes about 0.5 s. Skipped sections are still split and searched, so count them in a document's size.
