@@ -1,7 +1,15 @@
 # tagrules
-Assigns categories to documents by keyword rules that a person can read and fix. Rules are made of phrases, synonym lists, nearness, negating words and vetoes, in a hierarchy of categories. They can tell a document's sections apart, such as a mail's subject from what it quotes. Each answer says which rule matched where, and what nearly did. An index means that a document is only checked against the rules that it could satisfy.
+This Stet package assigns categories to documents, such as a support desk's tickets, by keyword rules that a person can read and fix. Rules are made of phrases, synonym lists, nearness, negating words and vetoes, in a hierarchy of categories. They can tell a document's sections apart, such as a mail's subject from what it quotes. Each answer says which rule matched where, and what nearly did. An index means that a document is only checked against the rules that it could satisfy.
 
-Add it to a Stet program with `stet add DIR local/tagrules`, where DIR is this folder.
+## Tag a document
+In an empty folder, create a program and add this package to it. Here the package's folder is `../tagrules`.
+
+```sh
+stet new . tool empty
+stet add ../tagrules local/tagrules
+```
+
+Replace src/main.stet with this:
 
 ```stet
 import local/tagrules { Document, Tagger }
@@ -31,13 +39,26 @@ fn main() {
   for miss in report.near_misses { Console.print("not {miss.category}: {miss.reason}") }
 }
 ```
+
+Then `stet run` prints:
+
 ```text
 billing: money back
 billing/refund: money back
 not billing/dispute: outranked by billing/refund
 ```
 
-demo/ is a longer example, which explains its tags for the tickets that you give it. Build it with `stet build demo/main.stet -o tmp/demo`, and try `tmp/demo "The app is down"`, or for a mail `tmp/demo --mail "Site down" "$(cat message.txt)"`.
+demo/ is a longer example, which explains its tags for the tickets that you give it. In this package's folder, build it with `stet build demo/main.stet -o tmp/demo`, and try `tmp/demo "The app is down"`, or for a mail `tmp/demo --mail "Site down" "$(cat message.txt)"`.
+
+## What you can rely on
+Once the rules have been read and the text has been split, the report is **proved** to follow those rules, for any rules and any document:
+- The index never changes the answer that checking every rule would give.
+- A veto always blocks, a negated match never counts, and no category is assigned below its minimum.
+- Two exclusive categories are never both assigned.
+- Phrases and nearness never reach across a sentence boundary.
+- Each tag and near miss has its true evidence, at the positions where its words are.
+
+Reading a rule file, splitting text and mail, and deciding which tokens are the same word are **only tested**. A mistake there can still lose a veto or a negation. Speed, memory, a few details of a report and the absence of panics are only tested too. [What's proved](#whats-proved) and [What's only tested](#whats-only-tested) have the full lists.
 
 ## Writing rules
 | Write | It means |
@@ -195,25 +216,31 @@ A piece of `Evidence` has a rule's `category`, its `line` in the rule file, its 
 **Matches are capped at 100.** A piece of evidence lists the first 100 matches of each part of its rule's `and`, in tags, near misses and vetoes alike. Its `count()` is how many it would list with no cap, and `left_out` is how many of those are missing. The cap changes nothing else in a report. To highlight every hit, use `Tagger.parse(rules).with_cap(none)`.
 
 ## What a document can cost
-With 50,000 rules, parsing takes about 0.3 s, and a ticket of 100 words about 20 µs. A sentence of a million words takes about 0.5 s. Skipped sections are still split and searched, so count them in a document's size.
+To keep time and memory low:
+- **Limit the size of documents that strangers send.** Count skipped sections too, since they're still split and searched.
+- **Keep a cap for those documents.** With no cap, every match of every rule is kept. If 200 vetoes share a word that a mail has 80,000 times, that takes 2.5 GB.
+- **Put a long choice in a `list`,** and don't write it out with `or`.
 
-Under a cap, memory doesn't grow with a document's size times the number of rules or lists that share its words, however often each comes. The table has the exceptions. A mail that has one word 80,000 times, where 200 vetoes or 200 lists share that word, takes under 30 MB. With no cap, every match of every rule is kept, and those vetoes take 2.5 GB. Parsing 200 lists of the same 20,000 words takes 340 MB, and under the cap, a text that has those words from one to eight times hardly raises that peak.
+Ordinary use is cheap. With 50,000 rules, parsing takes about 0.3 s, and a ticket of 100 words about 20 µs. A sentence of a million words takes about 0.5 s. Long lists take memory to parse, which is 340 MB for 200 lists of the same 20,000 words.
 
-**Still limit the size of documents that strangers send.** These are the worst costs under the cap of 100, each measured on a document of at most 1 MB that was written to hurt.
+Under a cap, memory doesn't grow with a document's size times the number of rules or lists that share its words, however often each comes. A mail that has one word 80,000 times takes under 30 MB, even if 200 vetoes or 200 lists share that word. If 200 lists share 20,000 words, a text that has each from one to eight times hardly raises the peak that parsing reached.
+
+The table has the exceptions, and the other worst costs. Each was measured under the cap of 100, on a document of at most 1 MB that was written to hurt.
 
 | What grows | Measured |
 |-|-|
-| Memory, with the number of tokens. | A million `$` signs take 160 MB with one rule for `"$"`, and 370 MB if it's in four lists. More lists than that share its places if they're of about the same size, so 200 take 160 MB, but five that have from 2 to 10,000 of the document's words take 420 MB. A mail that changes section on every line takes 180 MB. |
-| Memory, with a choice written with `or`, of lists that share a word. | A rule with a choice of those four lists takes 630 MB, and of those five 730 MB. |
-| Memory, with the different words times their lists, if no two words are in just the same lists. The rule file bounds this. | 20,000 such words, each in over 200 lists, take 90 MB, where parsing took 370 MB. |
-| Memory, with the tokens times the different phrases that match from one token. Those have to begin with one another, so they're no more than the longest has words. | With ten rules, for `"$"`, `"$$"` and so on, that document takes 1 GB. With 200 such rules for one word, 80,000 of it take 1.5 GB. |
-| The report, with the cap times its pieces of evidence. A tag repeats the evidence below it, and a near miss the vetoes above it. | 200 vetoes above 200 near misses take 340 MB, once each has 100 matches. |
-| Time, with the tokens times the rules that share them, since every match is counted. | 200 rules that each have a `within` and an `unless` take 3 s on 80,000 matches each, and 50 s on a million. |
-| Time, with those matches times the size of a choice written with `or` after `within`. **Put a long choice in a `list`.** | On a million matches, 200 rules with a choice of 100 words take 250 s, against 8 s with a list. One rule with a choice of 5,000 takes 64 s. |
-| Time to search a list, with the number of ways that it overlaps other lists of its size. This only counts words that are in over four lists. | With ten lists that each have `"$"` and half of 5,000 words, one rule with a `within` for five of them takes 9 s and 370 MB on 850,000 matches, and for four of them 1 s. With twenty that each have half of 20,000 words, 20,000 rules that match once or twice take 0.8 s. |
+| Memory grows with the number of tokens. | A million `$` signs take 160 MB with one rule for `"$"`. A 1 MB mail that changes section on every line takes 180 MB. |
+| Memory grows if a word is in a few lists, or in lists of very different sizes. | A million `$` signs take 370 MB if `"$"` is in four lists, and 420 MB if it's in five that have from 2 to 10,000 of the document's words. With 200 lists of about the same size, they take just 160 MB. |
+| Memory grows if an `or` joins lists that share a word. | A million `$` signs take 630 MB under a choice of four lists that each have `"$"`. They take 730 MB under a choice of five that have from 2 to 10,000 of the document's words. |
+| Memory grows by about 20 bytes for each different word in each of its lists, if no two words are in just the same lists. The rule file bounds this, and repeating a word adds nothing. | 20,000 words that are each in a different set of over 200 lists take 90 MB. Parsing those lists takes 370 MB. |
+| Memory grows with the tokens times the different phrases that match from one token. Such phrases begin with one another, so there are no more of them than the longest has words. | A million `$` signs take 1 GB with ten rules, for `"$"`, `"$$"` and so on. One word 80,000 times takes 1.5 GB with 200 rules, for that word once, twice and so on. |
+| A report grows with the cap times its pieces of evidence. A tag repeats the evidence below it, and a near miss repeats the vetoes above it. | 200 vetoes above 200 near misses take 340 MB, once each has 100 matches. |
+| Time grows with the tokens times the rules that share them, since every match is counted. | 200 rules that each have a `within` and an `unless` take 3 s on 80,000 matches each, and 50 s on a million. |
+| Time grows with a rule's matches times the size of a choice that's written with `or` after `within`. | On a million matches, 200 rules with a choice of 100 words take 250 s, against 8 s with a list. One rule with a choice of 5,000 words takes 64 s. |
+| The time to search a list grows with the number of ways that it overlaps other lists of its size. Only words that are in over four lists count. | Say that ten lists each have `"$"` and half of 5,000 words. On 850,000 matches, a rule with a `within` for five of the lists takes 9 s and 370 MB, and one for four takes 1 s. If twenty lists each have half of 20,000 words, 20,000 rules that match once or twice take 0.8 s. |
 
 ## What's proved
-These are proved of the `Report` that `tagger.tag` or `tagger.tag_sections` returns, for any rules and document, under any cap and with none. The claims are in tagrules.stet, in the terms of src/meaning.stet and src/report_spec.stet.
+These are proved of the `Report` that `tagger.tag` or `tagger.tag_sections` returns, for any rules and document, under any cap and with none. The claims are in tagrules.stet, where `is_as_promised` lists the main ones, in the terms of src/meaning.stet and src/report_spec.stet.
 - **The index never changes the answer.** The report is what checking every rule would give. A rule is only tried if the document has the words that it requires.
 - **A category is assigned exactly when it should be:** it has evidence, it reaches any minimum that it has, its parent is assigned, and no assigned rival outranks it by priority, then weight, then order. So a child never comes without its parent.
 - **No category is ever assigned with less weight than its minimum.** One that has evidence, but too little, is reported as too light and for no other reason, with its true weight and minimum. It outranks nothing, and its evidence still counts above it.
@@ -242,6 +269,7 @@ Where the proofs stop:
 The proofs rely on holding a parent's contest before its child's, and rivals' together. That order is checked each time rules are parsed.
 
 ## What's only tested
+These parts have tests but no proofs:
 - **Reading a rule file,** which includes its weights, priorities, minimums and distances, what each phrase, list, `exclusive`, `in` and `skip` stands for, each rule's line, and which files are refused.
 - **Splitting text** into sentences and tokens, and ignoring case, apostrophes and how an accent is encoded.
 - **Splitting a mail:** which section each line is in, where its `>` signs end, and that none of its words is lost.
@@ -250,3 +278,5 @@ The proofs rely on holding a parent's contest before its child's, and rivals' to
 - **Memory.** test/memory.stet fails if a mail of 80,000 words takes 200 MB, with 200 rules or lists that share its word. tests/memory.tests does the like with a tighter limit, on drawn rules and lists of each kind, and on words that come from once to thousands of times. test/long_lists.stet fails if 20,000 words that are in 200 lists add 100 MB.
 
 tests/agreement.tests compares whole reports on random rule files with a plain tagger that checks every rule at every position. It does so on ready-made tokens, with and without sections and minimums, under several caps and none, and on ordinary text in varied case and punctuation, where each reported span also has to be the bytes that its words were typed at. tests/scattered.tests does the like for lists that overlap in many ways. tests/any_text.tests checks on arbitrary text that a phrase is refused or matches a document made of it, that one apostrophe or ellipsis can stand for another, that a bullet hides no word, and that a sentence ends whatever is on either side. tests/any_mail.tests compares the sentences, sections and bytes of random mail with a plain splitter's. src/tokens.tests goes through Unicode's punctuation, cased letters and scripts without spaces.
+
+To check all of this, run `stet prove --thorough` and then `stet test --thorough --scripts` in this package's folder.
