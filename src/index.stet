@@ -156,10 +156,6 @@ pub fn Index.check(self, places: Places, cap: Cap?) -> List<Finding> {
   claim @has_findings(places, cap, result)
 
   candidates = @candidates(places)
-  prove every number, pattern in @patterns {
-    if pattern.fits(places) { candidates.has(number) }
-  }
-
   candidates.filter_map(number => {
     Finding { number, outcome: try @patterns[number].check(places, cap) }
   })

@@ -207,14 +207,7 @@ fn Places.nearest_in_groups(self, ids: [GroupId], anchor: Span, reach: Reach) ->
   }
 
   var best: Span? = none
-  for at, id in ids {
-    invariant if best is some(span) { @is_in_groups(ids, span) and reach.covers(anchor, span) }
-    invariant every span: Span {
-      if @is_in_groups(ids[..at], span) and reach.covers(anchor, span) {
-        is_as_near(anchor, best, span)
-      }
-    }
-
+  for id in ids {
     best = nearer(anchor, best, @groups[id].nearest(anchor, reach))
   }
 

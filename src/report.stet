@@ -88,6 +88,7 @@ fn settle(book: Rulebook, places: Places, tally: Tally) -> Fates {
   proved require tally.is_right(book, places)
   claim are_right_fates(book, places, result)
 
+  // The tally has the true weights, so the contests rank categories as the rules do.
   prove every a, _ in tally.weights {
     every b, _ in tally.weights {
       book.contests.outranks(tally.weights, a, b) == outranks(book, places, a, b)

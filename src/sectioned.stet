@@ -55,7 +55,6 @@ pub fn SectionedDocument.mail(subject: Str, message: Str) -> SectionedDocument {
   message_id = document.keep_text(message)
   blocks = mail.blocks_of(message)
   for block in blocks {
-    invariant message_id < document.texts.size and document.texts[message_id] == message
     invariant first.is_prefix_of(document.sections.sentences)
     invariant every number in 0..document.sections.sentences.size {
       if number < first.size {

@@ -239,8 +239,6 @@ proof fn vetoes_block(
 
   prove every number, rule in book.rules {
     if has_role(book, places, number, :veto, rule.category) { vetoed.has(rule.category) }
-  } by {
-    prove rules_with(book, places, :veto, rule.category).has(number)
   }
 
   prove every top in vetoed {

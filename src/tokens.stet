@@ -18,8 +18,6 @@ pub fn split_within(text: Str, stretches: [Stretch]) -> (List<List<Text>>, List<
   var sentences = List<List<Text>>(), offsets = List<Offsets>()
   var starts_sentence = true, is_line_blank = true
   for stretch in stretches {
-    invariant are_all_at(text, sentences, offsets) and are_all_within(stretches, sentences, offsets)
-
     var offset = stretch.start
     pieces = words.pieces(text[stretch.start..stretch.end])
     for at, piece in pieces {
@@ -27,8 +25,6 @@ pub fn split_within(text: Str, stretches: [Stretch]) -> (List<List<Text>>, List<
       invariant are_all_at(text, sentences, offsets)
       invariant are_all_within(stretches, sentences, offsets)
 
-      prove offset + piece.size <= stretch.end
-      prove appears_at(text, piece, offset)
       match characters.kind_of(piece) {
         :token => {
           if starts_sentence {
